@@ -1,0 +1,39 @@
+// What the jeweler asks for. The numbers are exact decimals, so that a gap of just the minimum
+// compares as equal to it.
+
+pub type Mm = Decimal(6)
+pub type Degrees = Decimal(12)
+
+// Lengths end at a kilometer, which is about as far as floats can still resolve an Mm.
+pub type Length = Mm where 0 < it <= 1_000_000
+pub type Thickness = Mm where 0 <= it <= 1_000_000
+pub type Arc = Degrees where 0 < it <= 360
+
+// Returns the nearest Mm to a length that was worked out in floats.
+pub fn nearest_mm(length: F64) -> Mm {
+  Mm.from_float(length, :half_even) else panic("a length on the ring is a few kilometers at most")
+}
+
+// It takes two stones to have a gap.
+pub type Diameters = List<Length> where it.size >= 2
+
+pub data Request {
+  diameters: Diameters,
+  radius: Length,  // of the circle that the centers lie on
+  arc: Arc,        // from the first stone's center to the last one's, unless it's 360
+  min_metal: Thickness,
+}
+
+pub fn Request.is_full_circle(self) -> Bool { @arc == 360 }
+
+// Gap i follows stone i. In a full circle, the last gap leads back to the first stone.
+pub fn Request.gap_count(self) -> Size {
+  if @is_full_circle() { @diameters.size } else { @diameters.size - 1 }
+}
+
+pub fn Request.next_stone(self, stone: Size) -> Size { (stone + 1) % @diameters.size }
+
+// Returns the sum of two stones' radii, which is how far apart their centers are when they touch.
+pub fn Request.reach(self, stone: Size, other: Size) -> F64 {
+  F64(Mm(@diameters[stone]) + @diameters[other]) / 2.0
+}
