@@ -1,0 +1,62 @@
+import ./request { Arc, Diameters, Thickness }
+
+fn planned(diameters: Diameters, radius: Length, arc: Arc, min_metal: Thickness) -> Layout {
+  plan(Request { diameters, radius, arc, min_metal })
+}
+
+test "a full circle has a distance from the last stone back to the first" {
+  expect planned([7, 3, 11], 5, 360, 0.2) == Layout {
+    gap: 1,
+    seats: [
+      Seat { diameter: 7, angle: 0, along: 0, to_next: 6 },
+      Seat { diameter: 3, angle: 73.74, along: 6.435, to_next: 8 },
+      Seat { diameter: 11, angle: 180, along: 15.708, to_next: 10 },
+    ],
+  }
+}
+
+test "a partial arc ends at the last stone" {
+  expect planned([2, 4], 10, 60, 0.2) == Layout {
+    gap: 7,
+    seats: [
+      Seat { diameter: 2, angle: 0, along: 0, to_next: 10 },
+      Seat { diameter: 4, angle: 60, along: 10.472, to_next: none },
+    ],
+  }
+}
+
+test "a gap of exactly the minimum is enough, and any less isn't" {
+  hexagon: Diameters = [9.8, 9.8, 9.8, 9.8, 9.8, 9.8]
+  expect planned(hexagon, 10, 360, 0.2).gap == 0.2
+  expect planned(hexagon, 10, 360, 0.200001) fails Refusal.thin_gap(Shortfall {
+    metal: 0.2,
+    missing: 0.000001,
+  })
+}
+
+test "stones may touch if the minimum is 0, but not overlap" {
+  expect planned([10, 10], 10, 60, 0).gap == 0
+  expect planned([12, 12], 10, 60, 0) fails Refusal.thin_gap(Shortfall { metal: -2, missing: 2 })
+}
+
+test "a shortfall is rounded up" {
+  // The gap is 0.1999 mm.
+  expect planned([9.8001, 9.8001], 10, 60, 0.2) fails Refusal.thin_gap(Shortfall {
+    metal: 0.199,
+    missing: 0.001,
+  })
+}
+
+test "where no gap fills the arc, the shortfall is the least that it could be" {
+  expect planned([1, 1, 9], 10, 5, 0.2) fails Refusal.crowded(Shortfall { metal: -1, missing: 1.2 })
+
+  // These overlap even from opposite sides of the circle.
+  expect planned([21, 21], 10, 270, 0.2) fails Refusal.crowded(Shortfall {
+    metal: -1,
+    missing: 1.2,
+  })
+}
+
+test "neighbors can't be more than half the circle apart" {
+  expect planned([2, 2], 10, 270, 0.2) fails Refusal.sparse
+}
