@@ -1,6 +1,7 @@
 // Turns a request into the marks to make, or refuses it.
 import ./request { Degrees, Length, Mm, Request, nearest_mm }
 import ./solver
+import ./walls
 
 // Where to drill one stone's seat. These are the numbers as they're printed.
 pub data Seat {
@@ -14,6 +15,8 @@ pub data Layout { gap: Mm, seats: List<Seat> }
 
 pub type Refusal =
   | thin_gap(Shortfall)
+  // The gap is enough, but these two stones come closer than that.
+  | thin_wall(stone: Size, other: Size, Shortfall)
   | crowded(Shortfall)  // No gap fills the arc, so this is the least that it falls short by.
   | sparse              // Neighbors would be more than half the circle apart.
 
@@ -21,7 +24,11 @@ pub type Refusal =
 pub data Shortfall { metal: Mm, missing: Mm }
 
 const length_places = 3
-const angle_places = 3
+const min_angle_places = 3
+const max_angle_places = 12
+
+// How far rounding the angles may move a gap. It's no more than rounding a length does.
+const angle_rounding: Mm = 0.0005
 
 // Rounds the metal down, so that a shortfall never looks smaller than it is.
 fn shortfall(request: Request, metal: Mm) -> Shortfall {
@@ -39,7 +46,7 @@ fn rounded_angle(angle: F64, places: Int) -> Degrees {
 }
 
 // Each number is rounded from the solution, and not from another mark, so errors don't add up.
-fn mark_seats(request: Request, solution: solver.Solution) -> List<Seat> {
+fn mark_seats(request: Request, solution: solver.Solution, angle_places: Int) -> List<Seat> {
   List.filled_by(request.diameters.size, stone => {
     angle = solution.angles[stone]
     chord = request.reach(stone, request.next_stone(stone)) + F64(solution.gap)
@@ -52,6 +59,22 @@ fn mark_seats(request: Request, solution: solver.Solution) -> List<Seat> {
   })
 }
 
+// Rounds the angles to the fewest places that keep each gap close to the solved one and no thinner
+// than the minimum. A large circle needs more of them, and so does a gap with nothing to spare.
+fn mark_seats_finely_enough(request: Request, solution: solver.Solution) -> List<Seat> {
+  for places in min_angle_places..max_angle_places {
+    seats = mark_seats(request, solution, places)
+    keeps_gaps = every stone in 0..request.gap_count() {
+      metal = walls.metal_by_angle(request.radius, seats[stone], seats[request.next_stone(stone)])
+      metal >= request.min_metal and (metal - solution.gap).abs() <= angle_rounding
+    }
+
+    if keeps_gaps { return seats }
+  }
+
+  mark_seats(request, solution, max_angle_places)
+}
+
 fn refusal_for(request: Request, unsolvable: solver.Unsolvable) -> Refusal {
   if unsolvable.cause == :sparse and unsolvable.max_gap >= request.min_metal { return :sparse }
   :crowded(shortfall(request, unsolvable.max_gap))
@@ -61,5 +84,11 @@ pub fn plan(request: Request) -> Layout {
   solution = solver.solve(request) catch unsolvable { fail refusal_for(request, unsolvable) }
   if solution.gap < request.min_metal { fail Refusal.thin_gap(shortfall(request, solution.gap)) }
 
-  Layout { gap: rounded(solution.gap), seats: mark_seats(request, solution) }
+  seats = mark_seats_finely_enough(request, solution)
+  wall = walls.thinnest(request.radius, seats)
+  if wall.metal < request.min_metal {
+    fail Refusal.thin_wall(wall.stone, wall.other, shortfall(request, wall.metal))
+  }
+
+  Layout { gap: rounded(solution.gap), seats }
 }

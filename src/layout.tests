@@ -60,3 +60,30 @@ test "where no gap fills the arc, the shortfall is the least that it could be" {
 test "neighbors can't be more than half the circle apart" {
   expect planned([2, 2], 10, 270, 0.2) fails Refusal.sparse
 }
+
+test "the two ends of an arc need metal between them too" {
+  // The ends are 60° apart the short way, so their centers are 10 mm apart.
+  expect planned([9.8, 2, 9.8], 10, 300, 0.2).seats.size == 3
+  expect planned([9.9, 2, 9.9], 10, 300, 0.2) fails Refusal.thin_wall(0, 2, Shortfall {
+    metal: 0.1,
+    missing: 0.1,
+  })
+}
+
+test "two large stones can't overlap past a tiny one" {
+  // Each gap is 0.076 mm.
+  expect planned([10.1, 0.1, 10.1], 10, 60, 0.05) fails Refusal.thin_wall(0, 2, Shortfall {
+    metal: -0.1,
+    missing: 0.15,
+  })
+}
+
+test "angles get more places where rounding them would thin a wall below the minimum" {
+  expect planned([7, 3, 11], 5, 360, 0.999).seats[1].angle == 73.74
+  expect planned([7, 3, 11], 5, 360, 1).seats[1].angle == 73.7398
+}
+
+test "angles get more places on a large circle" {
+  expect planned([700_000, 300_000, 900_000], 1_000_000, 360, 0).seats.size == 3
+  expect planned([2, 2, 2, 2], 5000, 100, 0.2).seats[1].angle == 33.333333
+}

@@ -11,7 +11,8 @@ pub type Arc = Degrees where 0 < it <= 360
 
 // Returns the nearest Mm to a length that was worked out in floats.
 pub fn nearest_mm(length: F64) -> Mm {
-  Mm.from_float(length, :half_even) else panic("a length on the ring is a few kilometers at most")
+  units = (length * 1e6).round().to_int() else panic("a length is a few kilometers at most")
+  Mm.units(units)
 }
 
 // It takes two stones to have a gap.

@@ -1,0 +1,32 @@
+// Measures the metal between seats from their marks alone, as someone with the printout would.
+import ./layout { Seat }
+import ./request { Length, Mm, nearest_mm }
+
+// `stone` and `other` are positions in the list of seats.
+pub data Wall { stone: Size, other: Size, metal: Mm }
+
+fn metal_across(chord: F64, seat: Seat, other: Seat) -> Mm {
+  nearest_mm(chord - F64(seat.diameter) / 2.0 - F64(other.diameter) / 2.0)
+}
+
+fn chord(radius: Length, radians: F64) -> F64 { 2.0 * F64(radius) * (radians / 2.0).sin().abs() }
+
+pub fn metal_by_angle(radius: Length, seat: Seat, other: Seat) -> Mm {
+  metal_across(chord(radius, (F64(other.angle) - F64(seat.angle)).to_radians()), seat, other)
+}
+
+// Looks at every pair, since neighbors aren't always the closest: the ends of an arc can meet, and
+// so can two large stones that have a tiny one between them.
+pub fn thinnest(radius: Length, seats: [Seat]) -> Wall {
+  require seats.size >= 2
+
+  var found = Wall { stone: 0, other: 1, metal: metal_by_angle(radius, seats[0], seats[1]) }
+  for other in 1..seats.size {
+    for stone in 0..other {
+      metal = metal_by_angle(radius, seats[stone], seats[other])
+      if metal < found.metal { found = Wall { stone, other, metal } }
+    }
+  }
+
+  found
+}
