@@ -90,5 +90,12 @@ pub fn plan(request: Request) -> Layout {
     fail Refusal.thin_wall(wall.stone, wall.other, shortfall(request, wall.metal))
   }
 
-  Layout { gap: rounded(solution.gap), seats }
+  gap = rounded(solution.gap)
+  for stone in 0..request.gap_count() {
+    if not walls.leaves_gap(request.radius, seats[stone], seats[request.next_stone(stone)], gap) {
+      panic("the marks don't give equal gaps")
+    }
+  }
+
+  Layout { gap, seats }
 }

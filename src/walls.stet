@@ -15,6 +15,23 @@ pub fn metal_by_angle(radius: Length, seat: Seat, other: Seat) -> Mm {
   metal_across(chord(radius, (F64(other.angle) - F64(seat.angle)).to_radians()), seat, other)
 }
 
+pub fn metal_by_distance_along(radius: Length, seat: Seat, other: Seat) -> Mm {
+  metal_across(chord(radius, (F64(other.along) - F64(seat.along)) / F64(radius)), seat, other)
+}
+
+// Half of the 0.01 mm that any two gaps may differ by.
+const gap_tolerance: Mm = 0.005
+
+// Returns true if each of the three ways to mark `next` from `seat` leaves this gap.
+pub fn leaves_gap(radius: Length, seat: Seat, next: Seat, gap: Mm) -> Bool {
+  to_next = seat.to_next else return false
+  [
+    metal_by_angle(radius, seat, next),
+    metal_by_distance_along(radius, seat, next),
+    metal_across(F64(to_next), seat, next),
+  ].all(metal => (metal - gap).abs() <= gap_tolerance)
+}
+
 // Looks at every pair, since neighbors aren't always the closest: the ends of an arc can meet, and
 // so can two large stones that have a tiny one between them.
 pub fn thinnest(radius: Length, seats: [Seat]) -> Wall {
