@@ -77,7 +77,9 @@ fn mark_seats_finely_enough(request: Request, solution: solver.Solution) -> List
 
 fn refusal_for(request: Request, unsolvable: solver.Unsolvable) -> Refusal {
   if unsolvable.cause == :sparse and unsolvable.max_gap >= request.min_metal { return :sparse }
-  :crowded(shortfall(request, unsolvable.max_gap))
+
+  // This is an upper bound, so rounding it down would make it false.
+  :crowded(Shortfall { metal: unsolvable.max_gap, missing: request.min_metal - unsolvable.max_gap })
 }
 
 pub fn plan(request: Request) -> Layout {

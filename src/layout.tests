@@ -57,6 +57,13 @@ test "where no gap fills the arc, the shortfall is the least that it could be" {
   })
 }
 
+test "a bound on the gap isn't rounded" {
+  expect planned([27.312, 28.803], 7.1873, 270, 0.25) fails Refusal.crowded(Shortfall {
+    metal: -13.6829,
+    missing: 13.9329,
+  })
+}
+
 test "neighbors can't be more than half the circle apart" {
   expect planned([2, 2], 10, 270, 0.2) fails Refusal.sparse
 }
