@@ -27,8 +27,8 @@ const length_places = 3
 const min_angle_places = 3
 const max_angle_places = 12
 
-// How far rounding the angles may move a gap. It's no more than rounding a length does.
-const angle_rounding: Mm = 0.0005
+// How far rounding its angle may move a seat, in mm. A wall then changes by at most 0.0005 mm.
+const max_shift = 0.00025
 
 // Rounds the metal down, so that a shortfall never looks smaller than it is.
 fn shortfall(request: Request, metal: Mm) -> Shortfall {
@@ -59,17 +59,22 @@ fn mark_seats(request: Request, solution: solver.Solution, angle_places: Int) ->
   })
 }
 
-// Rounds the angles to the fewest places that keep each gap close to the solved one and no thinner
-// than the minimum. A large circle needs more of them, and so does a gap with nothing to spare.
+// Rounds the angles to the fewest places that leave each seat in place, and no gap thinner than the
+// minimum. A large circle needs more of them, and so does a gap with nothing to spare.
 fn mark_seats_finely_enough(request: Request, solution: solver.Solution) -> List<Seat> {
   for places in min_angle_places..max_angle_places {
     seats = mark_seats(request, solution, places)
-    keeps_gaps = every stone in 0..request.gap_count() {
-      metal = walls.metal_by_angle(request.radius, seats[stone], seats[request.next_stone(stone)])
-      metal >= request.min_metal and (metal - solution.gap).abs() <= angle_rounding
+    stay_in_place = every stone in 0..seats.size {
+      turned = F64(seats[stone].angle) - solution.angles[stone]
+      F64(request.radius) * turned.abs().to_radians() <= max_shift
     }
 
-    if keeps_gaps { return seats }
+    keep_minimum = every stone in 0..request.gap_count() {
+      next = seats[request.next_stone(stone)]
+      walls.metal_by_angle(request.radius, seats[stone], next) >= request.min_metal
+    }
+
+    if stay_in_place and keep_minimum { return seats }
   }
 
   mark_seats(request, solution, max_angle_places)

@@ -92,5 +92,12 @@ test "angles get more places where rounding them would thin a wall below the min
 
 test "angles get more places on a large circle" {
   expect planned([700_000, 300_000, 900_000], 1_000_000, 360, 0).seats.size == 3
+
+  // Steps of nearly 180° hide a coarse angle from the gaps, but not from the wall between the ends.
+  expect planned([107.946, 124.717, 108.828], 1304.0885, 352.6235, 100) fails Refusal.thin_wall(
+    0,
+    2,
+    Shortfall { metal: 59.39, missing: 40.61 },
+  )
   expect planned([2, 2, 2, 2], 5000, 100, 0.2).seats[1].angle == 33.333333
 }
