@@ -1,0 +1,136 @@
+#!/usr/bin/env python3
+"""Runs the built program, $PROGRAM, and works its gaps out again from what it prints.
+
+The geometry here is written from SPEC.md, with coordinates, and shares nothing with the program.
+"""
+import itertools
+import math
+import os
+import random
+import re
+import subprocess
+from collections import Counter
+
+# The program compares lengths to the nearest millionth of a millimeter.
+RESOLUTION = 1e-6
+
+
+class Ring:
+    def __init__(self, diameters, radius, arc, min_metal):
+        self.diameters, self.radius, self.arc, self.min_metal = diameters, radius, arc, min_metal
+        self.neighbors = [(i, i + 1) for i in range(len(diameters) - 1)]
+        if arc == 360:
+            self.neighbors.append((len(diameters) - 1, 0))
+
+    def arguments(self):
+        options = ["--radius", self.radius, "--arc", self.arc, "--min-metal", self.min_metal]
+        return [str(word) for word in options + self.diameters]
+
+    def reach(self, i, j):
+        return (self.diameters[i] + self.diameters[j]) / 2
+
+    def metal(self, radians, i, j):
+        a, b = ((math.cos(radians[k]), math.sin(radians[k])) for k in (i, j))
+        return self.radius * math.dist(a, b) - self.reach(i, j)
+
+    def walk(self, gap):
+        """Returns the angles that this gap leads to, or None if a chord is too long."""
+        radians = [0]
+        for i, j in self.neighbors:
+            sine = (self.reach(i, j) + gap) / (2 * self.radius)
+            if sine > 1 + 1e-15:
+                return None
+            radians.append(radians[-1] + 2 * math.asin(max(0, min(sine, 1))))
+        return radians
+
+    def has_room_for(self, gap):
+        radians = self.walk(gap)
+        return radians is not None and math.degrees(radians[-1]) <= self.arc + 1e-12
+
+
+def check_layout(ring, output):
+    rows = [line.split() for line in output.splitlines() if re.match(r" *\d+ +\d", line)]
+    assert [(int(row[0]), float(row[1])) for row in rows] == list(enumerate(ring.diameters, 1))
+
+    degrees = [float(row[2]) for row in rows]
+    assert degrees[0] == 0 and degrees == sorted(degrees) and degrees[-1] < 360
+    assert ring.arc == 360 or abs(degrees[-1] - ring.arc) <= 0.0005 + 1e-9
+
+    by_angle = [math.radians(angle) for angle in degrees]
+    by_along = [float(row[3]) / ring.radius for row in rows]
+    gaps = [float(re.search(r"Gap: (\S+)", output)[1])]
+    for i, j in ring.neighbors:
+        by_chord = float(rows[i][4]) - ring.reach(i, j)
+        gaps += [ring.metal(by_angle, i, j), ring.metal(by_along, i, j), by_chord]
+    assert max(gaps) - min(gaps) <= 0.01
+    assert min(gaps) >= ring.min_metal - 0.0011
+
+    # Python is too slow to try every pair of a very large ring.
+    pairs = itertools.combinations(range(len(rows)), 2) if len(rows) <= 200 else ring.neighbors
+    assert all(ring.metal(by_angle, i, j) >= ring.min_metal - RESOLUTION for i, j in pairs)
+
+
+def check_refusal(ring, message):
+    """Checks that the refusal is deserved and its shortfall is right, and returns its kind."""
+    if "180° apart" in message:
+        largest_gap = 2 * ring.radius - max(ring.reach(i, j) for i, j in ring.neighbors)
+        assert largest_gap >= ring.min_metal - RESOLUTION and ring.has_room_for(largest_gap - 1e-9)
+        return "sparse"
+
+    missing = float(re.search(r"(\S+) mm short", message)[1])
+    metal = ring.min_metal - missing
+    assert missing > 0
+    if "don't fit" in message:
+        assert not ring.has_room_for(metal + RESOLUTION)
+        return "crowded"
+
+    if "the gap would be" in message:
+        assert not ring.has_room_for(ring.min_metal + 1e-9)
+        assert not ring.has_room_for(metal + 0.001 + RESOLUTION)
+        assert ring.has_room_for(metal - RESOLUTION)
+        return "thin gap"
+
+    low, high = ring.min_metal - RESOLUTION, 2 * ring.radius
+    assert ring.has_room_for(low)
+    for _ in range(100):
+        middle = (low + high) / 2
+        low, high = (middle, high) if ring.has_room_for(middle) else (low, middle)
+    i, j = (int(number) - 1 for number in re.search(r"stones (\d+) and (\d+)", message).groups())
+    assert abs(ring.metal(ring.walk(low), i, j) - metal) <= 0.005
+    return "thin wall"
+
+
+def check(ring):
+    run = subprocess.run([os.environ["PROGRAM"], *ring.arguments()], capture_output=True,
+                         encoding="utf-8")
+    try:
+        if run.returncode == 0:
+            check_layout(ring, run.stdout)
+            return "layout"
+        assert run.returncode == 1 and run.stdout == ""
+        return check_refusal(ring, run.stderr)
+    except AssertionError:
+        print(" ".join(ring.arguments())[:2000], run.stdout[:2000], run.stderr, sep="\n")
+        raise
+
+
+def random_ring(rng):
+    scale = rng.choice([1, 1, 1, 1, 0.01, 100, 30_000])
+    count = rng.choice([2, 3, 4, rng.randint(5, 30)])
+    largest = rng.choice([2, 4, 12, 30])
+    diameters = [round(rng.uniform(0.5, largest) * scale, 3) for _ in range(count)]
+    if rng.random() < 0.5:
+        diameters.sort()
+    arc = rng.choice([360, 360, 180, round(rng.uniform(1, 360), 4), rng.randint(330, 359)])
+    min_metal = round(rng.choice([0, 0.1, 0.25, 1]) * scale, 4)
+    return Ring(diameters, round(rng.uniform(6, 14) * scale, 4), arc, min_metal)
+
+
+rng = random.Random(1)
+kinds = Counter(check(random_ring(rng)) for _ in range(1500))
+assert len(kinds) == 5 and min(kinds.values()) >= 10, kinds
+
+many_stones = [1 + i % 7 / 2 for i in range(10_000)]
+assert check(Ring(many_stones, 5000, 360, 0.2)) == "layout"
+assert check(Ring(many_stones, 1_000_000, 359, 0.2)) == "layout"
+print(dict(kinds))
