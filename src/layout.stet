@@ -32,6 +32,9 @@ const max_shift = 0.00025
 
 // Rounds the metal down, so that a shortfall never looks smaller than it is.
 fn shortfall(request: Request, metal: Mm) -> Shortfall {
+  claim result.metal + result.missing == request.min_metal
+  claim 0 <= result.missing - (request.min_metal - metal) < 0.001
+
   shown = metal.round(length_places, :floor) else panic("a wall is a few kilometers at most")
   Shortfall { metal: shown, missing: request.min_metal - shown }
 }
@@ -87,7 +90,42 @@ fn refusal_for(request: Request, unsolvable: solver.Unsolvable) -> Refusal {
   :crowded(Shortfall { metal: unsolvable.max_gap, missing: request.min_metal - unsolvable.max_gap })
 }
 
+// Stone i's gap is measured to the next stone, and the last stone's to the first in a full circle.
+spec fn has_equal_gaps(request: Request, layout: Layout) -> Bool {
+  count = layout.seats.size
+  every stone in 0..count {
+    if stone + 1 < count or request.arc == 360 {
+      next = layout.seats[if stone + 1 < count { stone + 1 } else { 0 }]
+      walls.leaves_gap(request.radius, layout.seats[stone], next, layout.gap)
+    }
+  }
+}
+
 pub fn plan(request: Request) -> Layout {
+  // Each stone gets one seat, in order.
+  claim if succeeds {
+    result.seats.size == request.diameters.size and every stone in 0..result.seats.size {
+      result.seats[stone].diameter == request.diameters[stone]
+    }
+  }
+
+  claim if succeeds { has_equal_gaps(request, result) }
+
+  // No stone can drop out: any two have the minimum between them, whether or not they're neighbors.
+  claim if succeeds {
+    every other in 0..result.seats.size {
+      every stone in 0..other {
+        walls.metal_by_angle(request.radius, result.seats[stone], result.seats[other])
+          >= request.min_metal
+      }
+    }
+  }
+
+  // A refusal for thin metal always says how much more would reach the minimum.
+  claim if fails Refusal(:thin_gap(short) | :thin_wall(_, _, short)) {
+    short.missing > 0 and short.metal + short.missing == request.min_metal
+  }
+
   solution = solver.solve(request) catch unsolvable { fail refusal_for(request, unsolvable) }
   if solution.gap < request.min_metal { fail Refusal.thin_gap(shortfall(request, solution.gap)) }
 

@@ -39,6 +39,10 @@ fn Options.request(self) -> Request {
 }
 
 fn main() -> u8 {
+  // A refused layout is never printed.
+  claim before io.write_stdout(_) { layout.plan returned _ }
+  claim never uses Stdout except [io.write_stdout, cli.read, cli.report]
+
   options = cli.read<Options>("ring-spacer") catch e { return cli.report(e) }
   wanted = options.request()
   planned = layout.plan(wanted) catch refusal {

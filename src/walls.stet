@@ -24,6 +24,13 @@ const gap_tolerance: Mm = 0.005
 
 // Returns true if each of the three ways to mark `next` from `seat` leaves this gap.
 pub fn leaves_gap(radius: Length, seat: Seat, next: Seat, gap: Mm) -> Bool {
+  claim if result {
+    seat.to_next is some(distance)
+      and -0.005 <= metal_across(F64(distance), seat, next) - gap <= 0.005
+      and -0.005 <= metal_by_angle(radius, seat, next) - gap <= 0.005
+      and -0.005 <= metal_by_distance_along(radius, seat, next) - gap <= 0.005
+  }
+
   to_next = seat.to_next else return false
   [
     metal_by_angle(radius, seat, next),
@@ -32,14 +39,32 @@ pub fn leaves_gap(radius: Length, seat: Seat, next: Seat, gap: Mm) -> Bool {
   ].all(metal => (metal - gap).abs() <= gap_tolerance)
 }
 
+// No two of the first `count` seats have less metal than this between them.
+spec fn have_at_least(radius: Length, seats: [Seat], count: Int, metal: Mm) -> Bool {
+  every other in 0..count {
+    every stone in 0..other { metal <= metal_by_angle(radius, seats[stone], seats[other]) }
+  }
+}
+
 // Looks at every pair, since neighbors aren't always the closest: the ends of an arc can meet, and
 // so can two large stones that have a tiny one between them.
 pub fn thinnest(radius: Length, seats: [Seat]) -> Wall {
   require seats.size >= 2
 
+  claim result.stone < result.other < seats.size
+  claim result.metal == metal_by_angle(radius, seats[result.stone], seats[result.other])
+  claim have_at_least(radius, seats, seats.size, result.metal)
+
   var found = Wall { stone: 0, other: 1, metal: metal_by_angle(radius, seats[0], seats[1]) }
   for other in 1..seats.size {
+    invariant have_at_least(radius, seats, other, found.metal)
+
     for stone in 0..other {
+      invariant have_at_least(radius, seats, other, found.metal)
+      invariant every done in 0..stone {
+        found.metal <= metal_by_angle(radius, seats[done], seats[other])
+      }
+
       metal = metal_by_angle(radius, seats[stone], seats[other])
       if metal < found.metal { found = Wall { stone, other, metal } }
     }
