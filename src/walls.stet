@@ -57,8 +57,6 @@ pub fn thinnest(radius: Length, seats: [Seat]) -> Wall {
 
   var found = Wall { stone: 0, other: 1, metal: metal_by_angle(radius, seats[0], seats[1]) }
   for other in 1..seats.size {
-    invariant have_at_least(radius, seats, other, found.metal)
-
     for stone in 0..other {
       invariant have_at_least(radius, seats, other, found.metal)
       invariant every done in 0..stone {
