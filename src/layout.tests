@@ -101,3 +101,34 @@ test "angles get more places on a large circle" {
   )
   expect planned([2, 2, 2, 2], 5000, 100, 0.2).seats[1].angle == 33.333333
 }
+
+// Generated requests reach the ends of every range, far from any real ring.
+test "any request is either refused, or filled from 0 to the end of its arc" (request: Request) {
+  layout = plan(request) catch _ { return }
+  angles = layout.seats.map(seat => seat.angle)
+  expect angles[0] == 0 and angles.is_sorted()
+
+  last = angles[angles.size - 1]
+  if request.is_full_circle() {
+    expect last < 360
+  } else {
+    expect (last - request.arc).abs() <= 0.0005
+  }
+}
+
+type Tenths = Int where 10 <= it <= 40
+type Stones = List<Tenths> where 6 <= it.size <= 14
+type RingArc = Int where 240 <= it <= 360
+
+test "the minimum can be raised right up to the gap, and no further" (
+  stones: Stones,
+  arc: RingArc,
+) {
+  diameters: Diameters = stones.map(tenths => Mm.units(tenths * 100_000))
+
+  // Stop short of 360°, or close the circle, so that the ends' wall isn't the thinnest.
+  span: Arc = if arc > 270 { 360 } else { Degrees(arc) }
+  gap = solver.solve(Request { diameters, radius: 14, arc: span, min_metal: 0 }).gap
+  expect planned(diameters, 14, span, gap).seats.size == stones.size
+  expect planned(diameters, 14, span, gap + 0.000001) fails Refusal.thin_gap(_)
+}
