@@ -130,7 +130,7 @@ pub fn plan(request: Request) -> Layout {
   if solution.gap < request.min_metal { fail Refusal.thin_gap(shortfall(request, solution.gap)) }
 
   seats = mark_seats_finely_enough(request, solution)
-  wall = walls.thinnest(request.radius, seats)
+  wall = walls.thinnest(seats.map(seat => walls.placed_by_angle(request.radius, seat)))
   if wall.metal < request.min_metal {
     fail Refusal.thin_wall(wall.stone, wall.other, shortfall(request, wall.metal))
   }

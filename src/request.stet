@@ -11,6 +11,8 @@ pub type Arc = Degrees where 0 < it <= 360
 
 // Returns the nearest Mm to a length that was worked out in floats.
 pub fn nearest_mm(length: F64) -> Mm {
+  claim if length.abs() <= 1e7 { (F64(result.units) - length * 1e6).abs() <= 0.51 }
+
   units = (length * 1e6).round().to_int() else panic("a length is a few kilometers at most")
   Mm.units(units)
 }

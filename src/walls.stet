@@ -5,18 +5,52 @@ import ./request { Length, Mm, nearest_mm }
 // `stone` and `other` are positions in the list of seats.
 pub data Wall { stone: Size, other: Size, metal: Mm }
 
+// A stone in its seat, with its center measured from the ring's. Once the stones are placed, a wall
+// takes no trigonometry, which matters because there's one for every pair.
+pub data Stone { x: F64, y: F64, radius: F64 }
+
+fn placed(radius: Length, radians: F64, diameter: Length) -> Stone {
+  Stone {
+    x: F64(radius) * radians.cos(),
+    y: F64(radius) * radians.sin(),
+    radius: F64(diameter) / 2.0,
+  }
+}
+
+pub fn placed_by_angle(radius: Length, seat: Seat) -> Stone {
+  placed(radius, F64(seat.angle).to_radians(), seat.diameter)
+}
+
+pub fn placed_by_distance_along(radius: Length, seat: Seat) -> Stone {
+  placed(radius, F64(seat.along) / F64(radius), seat.diameter)
+}
+
+fn clearance(stone: Stone, other: Stone) -> F64 {
+  (across, up) = (other.x - stone.x, other.y - stone.y)
+  (across * across + up * up).sqrt() - stone.radius - other.radius
+}
+
+pub fn metal_between(stone: Stone, other: Stone) -> Mm { nearest_mm(clearance(stone, other)) }
+
+// Rounding takes most of the time, so this skips it for a wall that's plainly thick enough.
+fn is_thinner(stone: Stone, other: Stone, metal: Mm) -> Bool {
+  require -3_000_000 <= metal <= 3_000_000
+  claim result == (metal_between(stone, other) < metal)
+
+  if F64(metal) + 0.001 <= clearance(stone, other) <= 1e7 { return false }
+  metal_between(stone, other) < metal
+}
+
 fn metal_across(chord: F64, seat: Seat, other: Seat) -> Mm {
   nearest_mm(chord - F64(seat.diameter) / 2.0 - F64(other.diameter) / 2.0)
 }
 
-fn chord(radius: Length, radians: F64) -> F64 { 2.0 * F64(radius) * (radians / 2.0).sin().abs() }
-
 pub fn metal_by_angle(radius: Length, seat: Seat, other: Seat) -> Mm {
-  metal_across(chord(radius, (F64(other.angle) - F64(seat.angle)).to_radians()), seat, other)
+  metal_between(placed_by_angle(radius, seat), placed_by_angle(radius, other))
 }
 
 pub fn metal_by_distance_along(radius: Length, seat: Seat, other: Seat) -> Mm {
-  metal_across(chord(radius, (F64(other.along) - F64(seat.along)) / F64(radius)), seat, other)
+  metal_between(placed_by_distance_along(radius, seat), placed_by_distance_along(radius, other))
 }
 
 // Half of the 0.01 mm that any two gaps may differ by.
@@ -39,32 +73,31 @@ pub fn leaves_gap(radius: Length, seat: Seat, next: Seat, gap: Mm) -> Bool {
   ].all(metal => (metal - gap).abs() <= gap_tolerance)
 }
 
-// No two of the first `count` seats have less metal than this between them.
-spec fn have_at_least(radius: Length, seats: [Seat], count: Int, metal: Mm) -> Bool {
+// No two of the first `count` stones have less metal than this between them.
+spec fn have_at_least(stones: [Stone], count: Int, metal: Mm) -> Bool {
   every other in 0..count {
-    every stone in 0..other { metal <= metal_by_angle(radius, seats[stone], seats[other]) }
+    every stone in 0..other { metal <= metal_between(stones[stone], stones[other]) }
   }
 }
 
 // Looks at every pair, since neighbors aren't always the closest: the ends of an arc can meet, and
 // so can two large stones that have a tiny one between them.
-pub fn thinnest(radius: Length, seats: [Seat]) -> Wall {
-  require seats.size >= 2
+pub fn thinnest(stones: [Stone]) -> Wall {
+  require stones.size >= 2
 
-  claim result.stone < result.other < seats.size
-  claim result.metal == metal_by_angle(radius, seats[result.stone], seats[result.other])
-  claim have_at_least(radius, seats, seats.size, result.metal)
+  claim result.stone < result.other < stones.size
+  claim result.metal == metal_between(stones[result.stone], stones[result.other])
+  claim have_at_least(stones, stones.size, result.metal)
 
-  var found = Wall { stone: 0, other: 1, metal: metal_by_angle(radius, seats[0], seats[1]) }
-  for other in 1..seats.size {
+  var found = Wall { stone: 0, other: 1, metal: metal_between(stones[0], stones[1]) }
+  for other in 1..stones.size {
     for stone in 0..other {
-      invariant have_at_least(radius, seats, other, found.metal)
-      invariant every done in 0..stone {
-        found.metal <= metal_by_angle(radius, seats[done], seats[other])
-      }
+      invariant have_at_least(stones, other, found.metal)
+      invariant every done in 0..stone { found.metal <= metal_between(stones[done], stones[other]) }
 
-      metal = metal_by_angle(radius, seats[stone], seats[other])
-      if metal < found.metal { found = Wall { stone, other, metal } }
+      if is_thinner(stones[stone], stones[other], found.metal) {
+        found = Wall { stone, other, metal: metal_between(stones[stone], stones[other]) }
+      }
     }
   }
 

@@ -18,3 +18,14 @@ test "the gap that closes a circle is measured the short way" {
   last = Seat { diameter: 4, angle: 300, along: 52.36, to_next: 10 }
   expect leaves_gap(10, last, first, 7)
 }
+
+test "the thinnest wall is found, even if it's only a millionth thinner than another" {
+  stones = [
+    Stone { x: 0.0, y: 0.0, radius: 1.0 },
+    Stone { x: 3.0, y: 4.0, radius: 1.0 },
+    Stone { x: 4.0, y: 90.0, radius: 1.0 },
+    Stone { x: 7.0, y: 1.0, radius: 1.000001 },
+  ]
+  expect thinnest(stones[..3]) == Wall { stone: 0, other: 1, metal: 3 }
+  expect thinnest(stones) == Wall { stone: 1, other: 3, metal: 2.999999 }
+}
