@@ -9,13 +9,13 @@
 2. I'm never given a layout that leaves less metal between any two stones than I asked for.
 3. When the gap or another wall is too thin, I'm told how far short it falls.
 4. Every stone gets one seat, in the order that I gave, and together they fill the arc.
-5. A layout whose gap is enough isn't refused for its gap, even if that's exactly the minimum.
+5. A layout whose gap is enough isn't refused for its gap, even if that's exactly the minimum. The same goes for any other wall.
 
 ## Other rules
 - There have to be at least two stones. The minimum metal has no default, and may be 0, which lets stones touch.
 - Lengths are read and compared to the nearest 0.000001 mm, and end at 1,000,000 mm, about where floats stop resolving that.
 - The gap and the distances are printed to the nearest 0.001 mm. So a wall that's marked by distance can be up to 0.001 mm under the minimum, though not one that's marked by angle.
-- Angles have three places, and more if rounding would move a seat by over 0.00025 mm or take a gap below the minimum.
+- Angles have three places, and more if rounding would move a seat by over 0.00025 mm or take a wall below the minimum.
 - A refusal rounds the metal down to 0.001 mm, so its gap can read 0.001 mm less than a layout's.
 - A thin gap is reported first. If the gap is enough, the thinnest other wall is reported, with its two stones.
 - If the stones are so crowded that no gap fills the arc, even a negative one, the refusal gives the least that it falls short by.

@@ -43,44 +43,52 @@ fn rounded(length: Mm) -> Mm {
   length.round(length_places, :half_even) else panic("a mark is a few kilometers at most")
 }
 
-fn rounded_angle(angle: F64, places: Int) -> Degrees {
-  Degrees.from_float(angle, :half_even)?.round(places, :half_even)
-    else panic("an angle is at most 360°")
-}
-
-// Each number is rounded from the solution, and not from another mark, so errors don't add up.
-fn mark_seats(request: Request, solution: solver.Solution, angle_places: Int) -> List<Seat> {
-  List.filled_by(request.diameters.size, stone => {
-    angle = solution.angles[stone]
-    chord = request.reach(stone, request.next_stone(stone)) + F64(solution.gap)
-    Seat {
-      diameter: request.diameters[stone],
-      angle: rounded_angle(angle, angle_places),
-      along: rounded(nearest_mm(F64(request.radius) * angle.to_radians())),
-      to_next: if stone < request.gap_count() { rounded(nearest_mm(chord)) } else { none },
-    }
+fn rounded_angles(solution: solver.Solution, places: Int) -> List<Degrees> {
+  solution.angles.map(angle => {
+    Degrees.from_float(angle, :half_even)?.round(places, :half_even)
+      else panic("an angle is at most 360°")
   })
 }
 
-// Rounds the angles to the fewest places that leave each seat in place, and no gap thinner than the
-// minimum. A large circle needs more of them, and so does a gap with nothing to spare.
-fn mark_seats_finely_enough(request: Request, solution: solver.Solution) -> List<Seat> {
+// The stones where the solver put them, before any mark is rounded for printing.
+fn solved_stones(request: Request, solution: solver.Solution) -> List<walls.Stone> {
+  walls.set_by_angle(request, rounded_angles(solution, max_angle_places))
+}
+
+// Rounds the angles to the fewest places that leave each seat in place, and no wall thinner than
+// the minimum. A large circle needs more of them, and so does a wall with nothing to spare.
+fn mark_angles(request: Request, solution: solver.Solution) -> List<Degrees> {
+  claim result.size == solution.angles.size
+  claim result == rounded_angles(solution, max_angle_places)
+    or walls.all_leave(walls.set_by_angle(request, result), request.min_metal)
+
   for places in min_angle_places..max_angle_places {
-    seats = mark_seats(request, solution, places)
-    stay_in_place = every stone in 0..seats.size {
-      turned = F64(seats[stone].angle) - solution.angles[stone]
+    angles = rounded_angles(solution, places)
+    stay_in_place = every stone in 0..angles.size {
+      turned = F64(angles[stone]) - solution.angles[stone]
       F64(request.radius) * turned.abs().to_radians() <= max_shift
     }
 
-    keep_minimum = every stone in 0..request.gap_count() {
-      next = seats[request.next_stone(stone)]
-      walls.metal_by_angle(request.radius, seats[stone], next) >= request.min_metal
+    if stay_in_place and walls.all_leave(walls.set_by_angle(request, angles), request.min_metal) {
+      return angles
     }
-
-    if stay_in_place and keep_minimum { return seats }
   }
 
-  mark_seats(request, solution, max_angle_places)
+  rounded_angles(solution, max_angle_places)
+}
+
+// Each number is rounded from the solution, and not from another mark, so errors don't add up.
+fn mark_seats(request: Request, solution: solver.Solution) -> List<Seat> {
+  angles = mark_angles(request, solution)
+  List.filled_by(request.diameters.size, stone => {
+    chord = request.reach(stone, request.next_stone(stone)) + F64(solution.gap)
+    Seat {
+      diameter: request.diameters[stone],
+      angle: angles[stone],
+      along: rounded(nearest_mm(F64(request.radius) * solution.angles[stone].to_radians())),
+      to_next: if stone < request.gap_count() { rounded(nearest_mm(chord)) } else { none },
+    }
+  })
 }
 
 fn refusal_for(request: Request, unsolvable: solver.Unsolvable) -> Refusal {
@@ -129,12 +137,12 @@ pub fn plan(request: Request) -> Layout {
   solution = solver.solve(request) catch unsolvable { fail refusal_for(request, unsolvable) }
   if solution.gap < request.min_metal { fail Refusal.thin_gap(shortfall(request, solution.gap)) }
 
-  seats = mark_seats_finely_enough(request, solution)
-  wall = walls.thinnest(seats.map(seat => walls.placed_by_angle(request.radius, seat)))
+  wall = walls.thinnest(solved_stones(request, solution))
   if wall.metal < request.min_metal {
     fail Refusal.thin_wall(wall.stone, wall.other, shortfall(request, wall.metal))
   }
 
+  seats = mark_seats(request, solution)
   gap = rounded(solution.gap)
   for stone in 0..request.gap_count() {
     if not walls.leaves_gap(request.radius, seats[stone], seats[request.next_stone(stone)], gap) {

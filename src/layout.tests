@@ -90,6 +90,16 @@ test "angles get more places where rounding them would thin a wall below the min
   expect planned([7, 3, 11], 5, 360, 1).seats[1].angle == 73.7398
 }
 
+test "a wall between stones that aren't neighbors may be just enough, and no less" {
+  // Stones 2 and 4 have 0.523337 mm between them, but less if their angles have three places.
+  stones: Diameters = [1.5, 8.5, 0.6, 9.2, 2.9]
+  expect planned(stones, 5.7, 240, each(0.5233, 0.523337)).seats.size == 5
+  expect planned(stones, 5.7, 240, 0.523338) fails Refusal.thin_wall(1, 3, Shortfall {
+    metal: 0.523,
+    missing: 0.000338,
+  })
+}
+
 test "angles get more places on a large circle" {
   expect planned([700_000, 300_000, 900_000], 1_000_000, 360, 0).seats.size == 3
 

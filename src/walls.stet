@@ -1,6 +1,6 @@
 // Measures the metal between seats from their marks alone, as someone with the printout would.
 import ./layout { Seat }
-import ./request { Length, Mm, nearest_mm }
+import ./request { Degrees, Length, Mm, Request, nearest_mm }
 
 // `stone` and `other` are positions in the list of seats.
 pub data Wall { stone: Size, other: Size, metal: Mm }
@@ -17,12 +17,16 @@ fn placed(radius: Length, radians: F64, diameter: Length) -> Stone {
   }
 }
 
-pub fn placed_by_angle(radius: Length, seat: Seat) -> Stone {
-  placed(radius, F64(seat.angle).to_radians(), seat.diameter)
+fn placed_at_angle(radius: Length, angle: Degrees, diameter: Length) -> Stone {
+  placed(radius, F64(angle).to_radians(), diameter)
 }
 
-pub fn placed_by_distance_along(radius: Length, seat: Seat) -> Stone {
-  placed(radius, F64(seat.along) / F64(radius), seat.diameter)
+fn placed_along(radius: Length, along: Mm, diameter: Length) -> Stone {
+  placed(radius, F64(along) / F64(radius), diameter)
+}
+
+pub fn set_by_angle(request: Request, angles: [Degrees]) -> List<Stone> {
+  List.filled_by(angles.size, i => placed_at_angle(request.radius, angles[i], request.diameters[i]))
 }
 
 fn clearance(stone: Stone, other: Stone) -> F64 {
@@ -46,11 +50,17 @@ fn metal_across(chord: F64, seat: Seat, other: Seat) -> Mm {
 }
 
 pub fn metal_by_angle(radius: Length, seat: Seat, other: Seat) -> Mm {
-  metal_between(placed_by_angle(radius, seat), placed_by_angle(radius, other))
+  metal_between(
+    placed_at_angle(radius, seat.angle, seat.diameter),
+    placed_at_angle(radius, other.angle, other.diameter),
+  )
 }
 
 pub fn metal_by_distance_along(radius: Length, seat: Seat, other: Seat) -> Mm {
-  metal_between(placed_by_distance_along(radius, seat), placed_by_distance_along(radius, other))
+  metal_between(
+    placed_along(radius, seat.along, seat.diameter),
+    placed_along(radius, other.along, other.diameter),
+  )
 }
 
 // Half of the 0.01 mm that any two gaps may differ by.
@@ -74,9 +84,18 @@ pub fn leaves_gap(radius: Length, seat: Seat, next: Seat, gap: Mm) -> Bool {
 }
 
 // No two of the first `count` stones have less metal than this between them.
-spec fn have_at_least(stones: [Stone], count: Int, metal: Mm) -> Bool {
+pub spec fn have_at_least(stones: [Stone], count: Int, metal: Mm) -> Bool {
   every other in 0..count {
     every stone in 0..other { metal <= metal_between(stones[stone], stones[other]) }
+  }
+}
+
+// Unlike `thinnest`, this stops at the first wall that's too thin.
+pub fn all_leave(stones: [Stone], metal: Mm) -> Bool {
+  claim result == have_at_least(stones, stones.size, metal)
+
+  every other in 0..stones.size {
+    every stone in 0..other { not is_thinner(stones[stone], stones[other], metal) }
   }
 }
 

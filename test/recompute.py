@@ -29,6 +29,10 @@ class Ring:
     def reach(self, i, j):
         return (self.diameters[i] + self.diameters[j]) / 2
 
+    def largest_gap(self):
+        """Returns the gap that puts two neighbors opposite each other."""
+        return 2 * self.radius - max(self.reach(i, j) for i, j in self.neighbors)
+
     def metal(self, radians, i, j):
         a, b = ((math.cos(radians[k]), math.sin(radians[k])) for k in (i, j))
         return self.radius * math.dist(a, b) - self.reach(i, j)
@@ -47,6 +51,21 @@ class Ring:
         radians = self.walk(gap)
         return radians is not None and math.degrees(radians[-1]) <= self.arc + 1e-12
 
+    def solve(self, low):
+        """Returns the largest gap that there's room for, given one that there is."""
+        assert self.has_room_for(low)
+        high = 2 * self.radius
+        for _ in range(100):
+            middle = (low + high) / 2
+            low, high = (middle, high) if self.has_room_for(middle) else (low, middle)
+        return low
+
+    def thinnest_wall(self, radians):
+        # Python is too slow to try every pair of a very large ring.
+        count = len(self.diameters)
+        pairs = itertools.combinations(range(count), 2) if count <= 200 else self.neighbors
+        return min(self.metal(radians, i, j) for i, j in pairs)
+
 
 def check_layout(ring, output):
     rows = [line.split() for line in output.splitlines() if re.match(r" *\d+ +\d", line)]
@@ -64,16 +83,13 @@ def check_layout(ring, output):
         gaps += [ring.metal(by_angle, i, j), ring.metal(by_along, i, j), by_chord]
     assert max(gaps) - min(gaps) <= 0.01
     assert min(gaps) >= ring.min_metal - 0.0011
-
-    # Python is too slow to try every pair of a very large ring.
-    pairs = itertools.combinations(range(len(rows)), 2) if len(rows) <= 200 else ring.neighbors
-    assert all(ring.metal(by_angle, i, j) >= ring.min_metal - RESOLUTION for i, j in pairs)
+    assert ring.thinnest_wall(by_angle) >= ring.min_metal - RESOLUTION
 
 
 def check_refusal(ring, message):
     """Checks that the refusal is deserved and its shortfall is right, and returns its kind."""
     if "180° apart" in message:
-        largest_gap = 2 * ring.radius - max(ring.reach(i, j) for i, j in ring.neighbors)
+        largest_gap = ring.largest_gap()
         assert largest_gap >= ring.min_metal - RESOLUTION and ring.has_room_for(largest_gap - 1e-9)
         return "sparse"
 
@@ -90,13 +106,11 @@ def check_refusal(ring, message):
         assert ring.has_room_for(metal - RESOLUTION)
         return "thin gap"
 
-    low, high = ring.min_metal - RESOLUTION, 2 * ring.radius
-    assert ring.has_room_for(low)
-    for _ in range(100):
-        middle = (low + high) / 2
-        low, high = (middle, high) if ring.has_room_for(middle) else (low, middle)
+    radians = ring.walk(ring.solve(ring.min_metal - RESOLUTION))
     i, j = (int(number) - 1 for number in re.search(r"stones (\d+) and (\d+)", message).groups())
-    assert abs(ring.metal(ring.walk(low), i, j) - metal) <= 0.005
+    wall = ring.metal(radians, i, j)
+    assert wall < ring.min_metal and wall <= ring.thinnest_wall(radians) + RESOLUTION
+    assert metal - RESOLUTION <= wall < metal + 0.001
     return "thin wall"
 
 
@@ -126,11 +140,31 @@ def random_ring(rng):
     return Ring(diameters, round(rng.uniform(6, 14) * scale, 4), arc, min_metal)
 
 
+def check_at_the_limit(ring):
+    """Raises the minimum right up to the thinnest wall, and then past it.
+
+    Returns the kind of that refusal, or None if the ring has no layout to start from.
+    """
+    if not ring.has_room_for(0) or ring.has_room_for(ring.largest_gap() - 1e-9):
+        return None
+    wall = ring.thinnest_wall(ring.walk(ring.solve(0)))
+    if not 0 <= wall <= 1e6 - 1:
+        return None
+
+    ring.min_metal = math.floor(wall * 1e6) / 1e6
+    assert check(ring) == "layout", ring.arguments()
+    ring.min_metal = round(ring.min_metal + 2 * RESOLUTION, 6)
+    return check(ring)
+
+
 rng = random.Random(1)
 kinds = Counter(check(random_ring(rng)) for _ in range(1500))
 assert len(kinds) == 5 and min(kinds.values()) >= 10, kinds
 
+limits = Counter(check_at_the_limit(random_ring(rng)) for _ in range(2500))
+assert set(limits) == {None, "thin gap", "thin wall"} and min(limits.values()) >= 100, limits
+
 many_stones = [1 + i % 7 / 2 for i in range(10_000)]
 assert check(Ring(many_stones, 5000, 360, 0.2)) == "layout"
 assert check(Ring(many_stones, 1_000_000, 359, 0.2)) == "layout"
-print(dict(kinds))
+print(dict(kinds), dict(limits))
