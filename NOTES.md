@@ -15,6 +15,7 @@
 - There have to be at least two stones. The minimum metal has no default, and may be 0, which lets stones touch.
 - Lengths are read and compared to the nearest 0.000001 mm, and end at 1,000,000 mm, about where floats stop resolving that.
 - The gap and the distances are printed to the nearest 0.001 mm. So a wall that's marked by distance can be up to 0.001 mm under the minimum, though not one that's marked by angle.
+- If three places would take more than that off a wall, Along or To next gets more. That's mostly To next, whose rounding adds up as dividers are walked from the first seat to the last. It's then rounded down.
 - Angles have three places, and more if rounding would move a seat by over 0.00025 mm or take a wall below the minimum.
 - A refusal rounds the metal down to 0.001 mm, so its gap can read 0.001 mm less than a layout's.
 - A thin gap is reported first. If the gap is enough, the thinnest other wall is reported, with its two stones.

@@ -1,5 +1,5 @@
 // Turns a request into the marks to make, or refuses it.
-import ./request { Degrees, Length, Mm, Request, nearest_mm }
+import ./request { Degrees, Length, Mm, Request, Step, nearest_mm }
 import ./solver
 import ./walls
 
@@ -7,8 +7,8 @@ import ./walls
 pub data Seat {
   diameter: Length,
   angle: Degrees,
-  along: Mm,     // around the circle, from the first stone's center
-  to_next: Mm?,  // in a straight line, to the next stone's center, if there is one
+  along: Mm,       // around the circle, from the first stone's center
+  to_next: Step?,  // in a straight line, to the next stone's center, if there is one
 }
 
 pub data Layout { gap: Mm, seats: List<Seat> }
@@ -30,6 +30,9 @@ const max_angle_places = 12
 // How far rounding its angle may move a seat, in mm. A wall then changes by at most 0.0005 mm.
 const max_shift = 0.00025
 
+// How far below the minimum a wall may be, if it's marked by distance and not by angle.
+const distance_allowance: Mm = 0.001
+
 // Rounds the metal down, so that a shortfall never looks smaller than it is.
 fn shortfall(request: Request, metal: Mm) -> Shortfall {
   claim result.metal + result.missing == request.min_metal
@@ -39,8 +42,8 @@ fn shortfall(request: Request, metal: Mm) -> Shortfall {
   Shortfall { metal: shown, missing: request.min_metal - shown }
 }
 
-fn rounded(length: Mm) -> Mm {
-  length.round(length_places, :half_even) else panic("a mark is a few kilometers at most")
+fn rounded(length: Mm, places: Int = length_places) -> Mm {
+  length.round(places, :half_even) else panic("a mark is a few kilometers at most")
 }
 
 fn rounded_angles(solution: solver.Solution, places: Int) -> List<Degrees> {
@@ -59,10 +62,9 @@ fn solved_stones(request: Request, solution: solver.Solution) -> List<walls.Ston
 // the minimum. A large circle needs more of them, and so does a wall with nothing to spare.
 fn mark_angles(request: Request, solution: solver.Solution) -> List<Degrees> {
   claim result.size == solution.angles.size
-  claim result == rounded_angles(solution, max_angle_places)
-    or walls.all_leave(walls.set_by_angle(request, result), request.min_metal)
+  claim walls.all_leave(walls.set_by_angle(request, result), request.min_metal)
 
-  for places in min_angle_places..max_angle_places {
+  for places in min_angle_places..=max_angle_places {
     angles = rounded_angles(solution, places)
     stay_in_place = every stone in 0..angles.size {
       turned = F64(angles[stone]) - solution.angles[stone]
@@ -74,20 +76,80 @@ fn mark_angles(request: Request, solution: solver.Solution) -> List<Degrees> {
     }
   }
 
-  rounded_angles(solution, max_angle_places)
+  panic("the angles leave a wall too thin")
+}
+
+// Three places nearly always do. Two roundings only pass the allowance if both are almost ties.
+fn mark_alongs(request: Request, solution: solver.Solution) -> List<Mm> {
+  claim result.size == solution.angles.size
+  claim walls.all_leave(walls.set_by_distance_along(request, result), request.min_metal - 0.001)
+
+  exact = solution.angles.map(angle => nearest_mm(F64(request.radius) * angle.to_radians()))
+  for places in length_places..=Mm.places {
+    alongs = exact.map(along => rounded(along, places))
+    stones = walls.set_by_distance_along(request, alongs)
+    if walls.all_leave(stones, request.min_metal - distance_allowance) { return alongs }
+  }
+
+  panic("the distances along the circle leave a wall too thin")
+}
+
+// Extra places are rounded down, and from just under the chord. Stepping then stops short of the
+// first stone, even across nearly 180°, where a chord's last digit moves a seat a long way.
+fn rounded_step(chord: F64, places: Int) -> Step {
+  exact = Step.from_float(chord, :half_even) else panic("a chord is a few kilometers at most")
+  step = if places == length_places {
+    exact.round(places, :half_even)
+  } else {
+    (exact - Step.units(1)).round(places, :floor)
+  }
+
+  step else panic("a chord is a few kilometers at most")
+}
+
+// Someone who steps from seat to seat adds up the rounding of every step, so a wall that spans many
+// of them, such as the one that closes a circle, can need more places.
+fn mark_to_nexts(request: Request, solution: solver.Solution) -> List<Step?> {
+  claim result.size == request.diameters.size
+  claim walls.all_leave(walls.set_by_stepping(request, result), request.min_metal - 0.001)
+
+  for places in length_places..=Step.places {
+    to_nexts = List.filled_by(request.diameters.size, stone => {
+      solution.chords.get(stone).map(chord => rounded_step(chord, places))
+    })
+
+    stones = walls.set_by_stepping(request, to_nexts)
+    if walls.all_leave(stones, request.min_metal - distance_allowance) { return to_nexts }
+  }
+
+  panic("stepping from seat to seat leaves a wall too thin")
 }
 
 // Each number is rounded from the solution, and not from another mark, so errors don't add up.
 fn mark_seats(request: Request, solution: solver.Solution) -> List<Seat> {
-  angles = mark_angles(request, solution)
-  List.filled_by(request.diameters.size, stone => {
-    chord = request.reach(stone, request.next_stone(stone)) + F64(solution.gap)
-    Seat {
-      diameter: request.diameters[stone],
-      angle: angles[stone],
-      along: rounded(nearest_mm(F64(request.radius) * solution.angles[stone].to_radians())),
-      to_next: if stone < request.gap_count() { rounded(nearest_mm(chord)) } else { none },
+  claim result.map(seat => seat.diameter) == request.diameters
+  claim result.map(seat => seat.to_next) == mark_to_nexts(request, solution)
+  claim every other in 0..result.size {
+    every stone in 0..other {
+      walls.metal_by_angle(request.radius, result[stone], result[other]) >= request.min_metal
     }
+  }
+
+  claim every other in 0..result.size {
+    every stone in 0..other {
+      walls.metal_by_distance_along(request.radius, result[stone], result[other])
+        >= request.min_metal - 0.001
+    }
+  }
+
+  angles = mark_angles(request, solution)
+  alongs = mark_alongs(request, solution)
+  to_nexts = mark_to_nexts(request, solution)
+  List.filled_by(request.diameters.size, stone => Seat {
+    diameter: request.diameters[stone],
+    angle: angles[stone],
+    along: alongs[stone],
+    to_next: to_nexts[stone],
   })
 }
 
@@ -129,6 +191,35 @@ pub fn plan(request: Request) -> Layout {
     }
   }
 
+  // Marking by distance takes no more than 0.001 mm off that: with a tape along the circle,
+  claim if succeeds {
+    every other in 0..result.seats.size {
+      every stone in 0..other {
+        walls.metal_by_distance_along(request.radius, result.seats[stone], result.seats[other])
+          >= request.min_metal - 0.001
+      }
+    }
+  }
+
+  // with dividers that are walked from the first seat to the last,
+  claim if succeeds {
+    walls.all_leave(
+      walls.set_by_stepping(request, result.seats.map(seat => seat.to_next)),
+      request.min_metal - 0.001,
+    )
+  }
+
+  // or with dividers across any one gap, including the one that closes a circle.
+  claim if succeeds {
+    every stone, seat in result.seats {
+      if stone + 1 < result.seats.size or request.arc == 360 {
+        next = result.seats[if stone + 1 < result.seats.size { stone + 1 } else { 0 }]
+        seat.to_next is some(step)
+          and walls.metal_across(F64(step), seat, next) >= request.min_metal - 0.001
+      }
+    }
+  }
+
   // A refusal for thin metal always says how much more would reach the minimum.
   claim if fails Refusal(:thin_gap(short) | :thin_wall(_, _, short)) {
     short.missing > 0 and short.metal + short.missing == request.min_metal
@@ -145,8 +236,15 @@ pub fn plan(request: Request) -> Layout {
   seats = mark_seats(request, solution)
   gap = rounded(solution.gap)
   for stone in 0..request.gap_count() {
-    if not walls.leaves_gap(request.radius, seats[stone], seats[request.next_stone(stone)], gap) {
+    seat = seats[stone]
+    next = seats[request.next_stone(stone)]
+    if not walls.leaves_gap(request.radius, seat, next, gap) {
       panic("the marks don't give equal gaps")
+    }
+
+    step = seat.to_next else panic("a gap has a distance across it")
+    if walls.metal_across(F64(step), seat, next) < request.min_metal - distance_allowance {
+      panic("the distance to the next seat leaves a wall too thin")
     }
   }
 

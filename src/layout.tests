@@ -112,6 +112,29 @@ test "angles get more places on a large circle" {
   expect planned([2, 2, 2, 2], 5000, 100, 0.2).seats[1].angle == 33.333333
 }
 
+test "marks by distance keep three places, if they take no more than 0.001 mm off the minimum" {
+  // By these, stones 4 and 5 have 0.2488 mm between them.
+  seats = planned([2, 1.7, 3.2, 3.5, 2.7, 1.9, 2.2], 10.6, 90, 0.249).seats
+  expect seats.map(seat => seat.along) == [0, 2.103, 4.81, 8.427, 11.791, 14.346, 16.65]
+  expect seats.filter_map(seat => seat.to_next) == [2.1, 2.7, 3.6, 3.35, 2.55, 2.3]
+}
+
+test "distances along the circle get more places where two roundings would take off more" {
+  // The seats are at 1.0014996 and 2.0025002 mm, so three places leave 0.199 mm between the stones.
+  stones: Diameters = [0.801998, 0.801, 0.801]
+  arc: Arc = 0.00011473481
+  expect planned(stones, 1_000_000, arc, 0.2).seats.map(seat => seat.along) == [0, 1.002, 2.002]
+  expect planned(stones, 1_000_000, arc, 0.200001).seats.map(seat => seat.along)
+    == [0, 1.0015, 2.0025]
+}
+
+test "the distance to the next seat gets more places where stepping would thin the last wall" {
+  // The chord is 2.090569 mm, and 29 steps of 2.091 mm leave 0.278 mm to close the circle.
+  stones: Diameters = List.filled(30, 1.8)
+  expect planned(stones, 10, 360, 0.279).seats.all(seat => seat.to_next == 2.091)
+  expect planned(stones, 10, 360, 0.28).seats.all(seat => seat.to_next == 2.0905)
+}
+
 // Generated requests reach the ends of every range, far from any real ring.
 test "any request is either refused, or filled from 0 to the end of its arc" (request: Request) {
   layout = plan(request) catch _ { return }

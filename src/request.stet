@@ -4,6 +4,9 @@
 pub type Mm = Decimal(6)
 pub type Degrees = Decimal(12)
 
+// From one center to the next, in mm. It's finer than an Mm, because stepping adds up its errors.
+pub type Step = Decimal(9)
+
 // Lengths end at a kilometer, which is about as far as floats can still resolve an Mm.
 pub type Length = Mm where 0 < it <= 1_000_000
 pub type Thickness = Mm where 0 <= it <= 1_000_000

@@ -4,9 +4,9 @@
 // gap, so at most one gap makes the angles add up to the arc, and bisection finds it.
 import ./request { Mm, Request, nearest_mm }
 
-// `angles` has the angle of each stone's center, starting from 0. The gap is negative if the
-// stones overlap.
-pub data Solution { gap: Mm, angles: List<F64> }
+// `angles` has the angle of each stone's center, starting from 0, and `chords` has the distance
+// between the centers across each gap. The gap is negative if the stones overlap.
+pub data Solution { gap: Mm, angles: List<F64>, chords: List<F64> }
 
 // No gap fills the arc, and none above `max_gap` is possible.
 pub data Unsolvable { cause: Cause, max_gap: Mm }
@@ -28,6 +28,8 @@ fn steps(radius: F64, longest_chord: F64, deficits: [F64]) -> List<F64> {
 }
 
 pub fn solve(request: Request) -> Solution {
+  claim if succeeds { result.angles.size == request.diameters.size }
+
   radius = F64(request.radius)
   arc = F64(request.arc)
   reaches = List.filled_by(request.gap_count(), i => request.reach(i, request.next_stone(i)))
@@ -58,5 +60,6 @@ pub fn solve(request: Request) -> Solution {
 
   var angles: List<F64> = [0.0]
   for i in 1..request.diameters.size { angles.push(angles[i - 1] + turns[i - 1]) }
-  Solution { gap: nearest_mm(high - reaches[widest]), angles }
+  chords = deficits.map(deficit => high - deficit)
+  Solution { gap: nearest_mm(high - reaches[widest]), angles, chords }
 }

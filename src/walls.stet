@@ -1,6 +1,6 @@
 // Measures the metal between seats from their marks alone, as someone with the printout would.
 import ./layout { Seat }
-import ./request { Degrees, Length, Mm, Request, nearest_mm }
+import ./request { Degrees, Length, Mm, Request, Step, nearest_mm }
 
 // `stone` and `other` are positions in the list of seats.
 pub data Wall { stone: Size, other: Size, metal: Mm }
@@ -26,7 +26,33 @@ fn placed_along(radius: Length, along: Mm, diameter: Length) -> Stone {
 }
 
 pub fn set_by_angle(request: Request, angles: [Degrees]) -> List<Stone> {
+  claim result.size == angles.size and every i, stone in result {
+    identical(stone, placed_at_angle(request.radius, angles[i], request.diameters[i]))
+  }
+
   List.filled_by(angles.size, i => placed_at_angle(request.radius, angles[i], request.diameters[i]))
+}
+
+pub fn set_by_distance_along(request: Request, alongs: [Mm]) -> List<Stone> {
+  claim result.size == alongs.size and every i, stone in result {
+    identical(stone, placed_along(request.radius, alongs[i], request.diameters[i]))
+  }
+
+  List.filled_by(alongs.size, i => placed_along(request.radius, alongs[i], request.diameters[i]))
+}
+
+// Walks dividers around the circle, from each seat to the next. If rounding has opened them wider
+// than the circle, they mark its far side.
+pub fn set_by_stepping(request: Request, to_nexts: [Step?]) -> List<Stone> {
+  var stones = List<Stone>(), radians = 0.0
+  for i, to_next in to_nexts {
+    stones.push(placed(request.radius, radians, request.diameters[i]))
+    if to_next is some(step) {
+      radians += 2.0 * min(F64(step) / (2.0 * F64(request.radius)), 1.0).asin()
+    }
+  }
+
+  stones
 }
 
 fn clearance(stone: Stone, other: Stone) -> F64 {
@@ -45,7 +71,7 @@ fn is_thinner(stone: Stone, other: Stone, metal: Mm) -> Bool {
   metal_between(stone, other) < metal
 }
 
-fn metal_across(chord: F64, seat: Seat, other: Seat) -> Mm {
+pub fn metal_across(chord: F64, seat: Seat, other: Seat) -> Mm {
   nearest_mm(chord - F64(seat.diameter) / 2.0 - F64(other.diameter) / 2.0)
 }
 

@@ -29,3 +29,16 @@ test "the thinnest wall is found, even if it's only a millionth thinner than ano
   expect thinnest(stones[..3]) == Wall { stone: 0, other: 1, metal: 3 }
   expect thinnest(stones) == Wall { stone: 1, other: 3, metal: 2.999999 }
 }
+
+test "each way of marking sets the stones of a 6-8-10 triangle 1 mm apart" {
+  request = Request { diameters: [7, 3, 11], radius: 5, arc: 360, min_metal: 0 }
+  stones = each(
+    set_by_angle(request, [0, 73.739795, 180]),
+    set_by_distance_along(request, [0, 6.435011, 15.707963]),
+    set_by_stepping(request, [6, 8, none]),
+  )
+  expect metal_between(stones[0], stones[1]) == 1
+  expect metal_between(stones[1], stones[2]) == 1
+  expect metal_between(stones[2], stones[0]) == 1
+  expect all_leave(stones, 1) and not all_leave(stones, 1.000001)
+}

@@ -82,8 +82,12 @@ def check_layout(ring, output):
         by_chord = float(rows[i][4]) - ring.reach(i, j)
         gaps += [ring.metal(by_angle, i, j), ring.metal(by_along, i, j), by_chord]
     assert max(gaps) - min(gaps) <= 0.01
-    assert min(gaps) >= ring.min_metal - 0.0011
+
+    steps = (2 * math.asin(min(float(row[4]) / (2 * ring.radius), 1)) for row in rows[:-1])
+    by_stepping = list(itertools.accumulate(steps, initial=0))
     assert ring.thinnest_wall(by_angle) >= ring.min_metal - RESOLUTION
+    for metal in [min(gaps), ring.thinnest_wall(by_along), ring.thinnest_wall(by_stepping)]:
+        assert metal >= ring.min_metal - 0.001 - RESOLUTION
 
 
 def check_refusal(ring, message):
