@@ -179,6 +179,30 @@ pub fn plan(request: Request) -> Layout {
     }
   }
 
+  // The seats start at 0°, and each is further on than the last, by half the circle at most.
+  claim if succeeds {
+    result.seats[0].angle == 0 and every stone in 1..result.seats.size {
+      0 < result.seats[stone].angle - result.seats[stone - 1].angle <= 180.001
+    }
+  }
+
+  // They fill the arc: all that's left is the gap that closes a circle, or else rounding.
+  claim if succeeds {
+    left = request.arc - result.seats[result.seats.size - 1].angle
+    if request.arc == 360 {
+      0 < left <= 180.001
+    } else {
+      -0.001 <= left <= 0.001 and -0.001 <= walls.arc_length(request.radius, left) <= 0.001
+    }
+  }
+
+  // Angle and Along mark the same place.
+  claim if succeeds {
+    every seat in result.seats {
+      -0.001 <= seat.along - walls.arc_length(request.radius, seat.angle) <= 0.001
+    }
+  }
+
   claim if succeeds { has_equal_gaps(request, result) }
 
   // No stone can drop out: any two have the minimum between them, whether or not they're neighbors.
@@ -234,6 +258,8 @@ pub fn plan(request: Request) -> Layout {
   }
 
   seats = mark_seats(request, solution)
+  if not walls.fills_arc(request, seats) { panic("the seats don't fill the arc") }
+
   gap = rounded(solution.gap)
   for stone in 0..request.gap_count() {
     seat = seats[stone]

@@ -109,6 +109,29 @@ pub fn leaves_gap(radius: Length, seat: Seat, next: Seat, gap: Mm) -> Bool {
   ].all(metal => (metal - gap).abs() <= gap_tolerance)
 }
 
+// Returns the distance along the circle that an angle spans.
+pub fn arc_length(radius: Length, angle: Degrees) -> Mm {
+  nearest_mm(F64(radius) * F64(angle).to_radians())
+}
+
+// Equal gaps alone would allow seats that stop short, turn back or go around twice.
+pub fn fills_arc(request: Request, seats: [Seat]) -> Bool {
+  last = seats.last() else return false
+  goes_forward = every i in 1..seats.size { 0 < seats[i].angle - seats[i - 1].angle <= 180.001 }
+  marks_agree = seats.all(seat => {
+    (seat.along - arc_length(request.radius, seat.angle)).abs() <= 0.001
+  })
+
+  left = request.arc - last.angle
+  reaches_end = if request.is_full_circle() {
+    0 < left <= 180.001
+  } else {
+    left.abs() <= 0.001 and arc_length(request.radius, left).abs() <= 0.001
+  }
+
+  seats[0].angle == 0 and goes_forward and marks_agree and reaches_end
+}
+
 // No two of the first `count` stones have less metal than this between them.
 pub spec fn have_at_least(stones: [Stone], count: Int, metal: Mm) -> Bool {
   every other in 0..count {

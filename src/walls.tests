@@ -1,3 +1,5 @@
+import ./request { Arc }
+
 // On a circle of radius 10, these are 10 mm apart, with 7 mm of metal between them.
 const first = Seat { diameter: 2, angle: 0, along: 0, to_next: 10 }
 const second = Seat { diameter: 4, angle: 60, along: 10.472, to_next: none }
@@ -41,4 +43,32 @@ test "each way of marking sets the stones of a 6-8-10 triangle 1 mm apart" {
   expect metal_between(stones[1], stones[2]) == 1
   expect metal_between(stones[2], stones[0]) == 1
   expect all_leave(stones, 1) and not all_leave(stones, 1.000001)
+}
+
+// Checks seats at these angles, on a circle of radius 10.
+fn fills(arc: Arc, angles: [Degrees]) -> Bool {
+  seats = angles.map(angle => Seat { ..first, angle, along: arc_length(10, angle) })
+  fills_arc(Request { diameters: angles.map(_ => 2), radius: 10, arc, min_metal: 0 }, seats)
+}
+
+test "the check notices seats that start late, stop short, overrun, turn back or go around twice" {
+  expect fills(120, [0, 60, 120]) and fills(360, [0, 120, 240])
+  expect not fills(120, [1, 60, 120])
+  expect not fills(120, [0, 60, each(119.998, 120.002)])
+  expect not fills(120, [0, 80, 40, 120])
+  expect not fills(360, [0, 144, 288, 432, 576])
+  expect not fills(360, [0, 60, 120])
+  expect not fills(270, [0, 270])
+}
+
+test "the check notices a distance along the circle that isn't at its angle" {
+  request = Request { diameters: [2, 4], radius: 10, arc: 60, min_metal: 0 }
+  expect fills_arc(request, [first, second])
+  expect not fills_arc(request, [first, Seat { ..second, along: each(10.47, 52.36) }])
+}
+
+test "on a large circle, the check measures the end of the arc in millimeters" {
+  request = Request { diameters: [2, 4], radius: 1000, arc: 60, min_metal: 0 }
+  expect fills_arc(request, [first, Seat { ..second, along: 1047.198 }])
+  expect not fills_arc(request, [first, Seat { ..second, angle: 59.9995, along: 1047.189 }])
 }
