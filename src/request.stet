@@ -39,7 +39,8 @@ pub fn Request.gap_count(self) -> Size {
 
 pub fn Request.next_stone(self, stone: Size) -> Size { (stone + 1) % @diameters.size }
 
-// Returns the sum of two stones' radii, which is how far apart their centers are when they touch.
-pub fn Request.reach(self, stone: Size, other: Size) -> F64 {
-  F64(Mm(@diameters[stone]) + @diameters[other]) / 2.0
+// Returns the diameters on both sides of a gap, added up. Half of that is the pair's reach, which
+// is how far apart their centers are when they touch.
+pub fn Request.pair_width(self, gap: Size) -> Mm {
+  Mm(@diameters[gap]) + @diameters[@next_stone(gap)]
 }

@@ -38,3 +38,8 @@ test "no gap fills an arc that's too short for the stones, or too long" {
   expect solved([1, 1, 99], 10, 90) fails Unsolvable { cause: :crowded, max_gap: -30.0 }
   expect solved([2, 2], 10, 181) fails Unsolvable { cause: :sparse, max_gap: 18.0 }
 }
+
+test "a bound that falls between two millionths is rounded up, so that it's still a bound" {
+  expect solved([1, 1.000001, 9], 10, 5) fails Unsolvable { cause: :crowded, max_gap: -1 }
+  expect solved([2, 2.000001], 10, 181) fails Unsolvable { cause: :sparse, max_gap: 18 }
+}
