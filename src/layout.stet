@@ -179,22 +179,9 @@ pub fn plan(request: Request) -> Layout {
     }
   }
 
-  // The seats start at 0°, and each is further on than the last, by half the circle at most.
-  claim if succeeds {
-    result.seats[0].angle == 0 and every stone in 1..result.seats.size {
-      0 < result.seats[stone].angle - result.seats[stone - 1].angle <= 180.001
-    }
-  }
-
-  // They fill the arc: all that's left is the gap that closes a circle, or else rounding.
-  claim if succeeds {
-    left = request.arc - result.seats[result.seats.size - 1].angle
-    if request.arc == 360 {
-      0 < left <= 180.001
-    } else {
-      -0.001 <= left <= 0.001 and -0.001 <= walls.arc_length(request.radius, left) <= 0.001
-    }
-  }
+  // Together they fill the arc.
+  claim if succeeds { walls.goes_forward(result.seats) }
+  claim if succeeds { walls.reaches_end(request, result.seats) }
 
   // Angle and Along mark the same place.
   claim if succeeds {
@@ -245,8 +232,38 @@ pub fn plan(request: Request) -> Layout {
   }
 
   // A refusal for thin metal always says how much more would reach the minimum.
-  claim if fails Refusal(:thin_gap(short) | :thin_wall(_, _, short)) {
+  claim if fails Refusal(:thin_gap(short) | :thin_wall(_, _, short) | :crowded(short)) {
     short.missing > 0 and short.metal + short.missing == request.min_metal
+  }
+
+  // If the gap that fills the arc is too thin, the refusal has that gap.
+  claim if solver.solve(request) returns solution {
+    if solution.gap < request.min_metal {
+      fails Refusal(:thin_gap(short)) and 0 <= solution.gap - short.metal < 0.001
+    }
+  }
+
+  // If it's enough, only a thinner wall is refused, and the refusal has that wall and its stones.
+  claim if solver.solve(request) returns solution {
+    if solution.gap >= request.min_metal {
+      wall = walls.thinnest(solved_stones(request, solution))
+      if wall.metal >= request.min_metal {
+        succeeds
+      } else {
+        fails Refusal(:thin_wall(stone, other, short))
+          and (stone, other) == (wall.stone, wall.other)
+          and 0 <= wall.metal - short.metal < 0.001
+      }
+    }
+  }
+
+  // If no gap fills the arc, the refusal has the bound on it, unless that would have been enough.
+  claim if solver.solve(request) fails solver.Unsolvable { max_gap, .. } {
+    if max_gap < request.min_metal {
+      fails Refusal(:crowded(short)) and short.metal == max_gap
+    } else {
+      fails Refusal(:sparse) and solver.is_sparse(request)
+    }
   }
 
   solution = solver.solve(request) catch unsolvable { fail refusal_for(request, unsolvable) }

@@ -114,22 +114,47 @@ pub fn arc_length(radius: Length, angle: Degrees) -> Mm {
   nearest_mm(F64(radius) * F64(angle).to_radians())
 }
 
+// The seats start at 0°, and each is further on than the last, by half the circle at most.
+pub spec fn goes_forward(seats: [Seat]) -> Bool {
+  seats.size > 0
+    and seats[0].angle == 0
+    and every stone in 1..seats.size { 0 < seats[stone].angle - seats[stone - 1].angle <= 180.001 }
+}
+
+// All that's left of the arc is the gap that closes a circle, or else 0.001° and 0.001 mm at most.
+pub spec fn reaches_end(request: Request, seats: [Seat]) -> Bool {
+  last = seats.last() else return false
+  left = request.arc - last.angle
+  if request.arc == 360 {
+    0 < left <= 180.001
+  } else {
+    -0.001 <= left <= 0.001 and -0.001 <= arc_length(request.radius, left) <= 0.001
+  }
+}
+
 // Equal gaps alone would allow seats that stop short, turn back or go around twice.
 pub fn fills_arc(request: Request, seats: [Seat]) -> Bool {
+  claim if result { goes_forward(seats) and reaches_end(request, seats) }
+  claim if result {
+    every seat in seats {
+      -0.001 <= seat.along - arc_length(request.radius, seat.angle) <= 0.001
+    }
+  }
+
   last = seats.last() else return false
-  goes_forward = every i in 1..seats.size { 0 < seats[i].angle - seats[i - 1].angle <= 180.001 }
+  in_order = every i in 1..seats.size { 0 < seats[i].angle - seats[i - 1].angle <= 180.001 }
   marks_agree = seats.all(seat => {
     (seat.along - arc_length(request.radius, seat.angle)).abs() <= 0.001
   })
 
   left = request.arc - last.angle
-  reaches_end = if request.is_full_circle() {
+  is_filled = if request.is_full_circle() {
     0 < left <= 180.001
   } else {
     left.abs() <= 0.001 and arc_length(request.radius, left).abs() <= 0.001
   }
 
-  seats[0].angle == 0 and goes_forward and marks_agree and reaches_end
+  seats[0].angle == 0 and in_order and marks_agree and is_filled
 }
 
 // No two of the first `count` stones have less metal than this between them.
