@@ -6,7 +6,7 @@ import io
 import system
 import ./layout
 import ./report
-import ./request { Degrees, Request, nearest_mm }
+import ./request { Degrees, Mm, Request, nearest_mm }
 
 // Spaces round stones around a ring with equal gaps, and prints where to drill each seat.
 data Options {
@@ -29,7 +29,17 @@ type ThicknessArgument = F64 where 0.0 <= it <= 1e6, "has to be from 0 to 100000
 type ArcArgument = F64 where 0.000001 <= it <= 360.0, "has to be from 0.000001 to 360 degrees"
 type DiameterArguments = List<LengthArgument> where it.size >= 2, "needs at least two stones"
 
+// A length is read to the nearest millionth of a millimeter, give or take a float's rounding.
+spec fn is_nearest(length: Mm, given: F64) -> Bool {
+  (F64(length.units) - given * 1e6).abs() <= 0.51
+}
+
 fn Options.request(self) -> Request {
+  claim result.diameters.size == @diameters.size
+  claim every i, diameter in result.diameters { is_nearest(diameter, @diameters[i]) }
+  claim is_nearest(result.radius, @radius) and is_nearest(result.min_metal, @min_metal)
+  claim Degrees.from_float(@arc, :half_even) is some(arc) and result.arc == arc
+
   Request {
     diameters: @diameters.map(diameter => nearest_mm(diameter)),
     radius: nearest_mm(@radius),
@@ -38,17 +48,40 @@ fn Options.request(self) -> Request {
   }
 }
 
+fn refusal_line(request: Request, refusal: layout.Refusal) -> LogLine {
+  claim Str(result)
+    == "ring-spacer: refused: {Str(system.unquoted_line(report.describe_refusal(request, refusal)))}"
+
+  "ring-spacer: refused: {system.unquoted_line(report.describe_refusal(request, refusal))}"
+}
+
 fn main() -> u8 {
   // A refused layout is never printed.
   claim before io.write_stdout(_) { layout.plan returned _ }
   claim never uses Stdout except [io.write_stdout, cli.read, cli.report]
 
+  // What's printed is the layout for the request on the command line.
+  claim before io.write_stdout(text) {
+    any cli.read<Options>(_, _, _, _, _) returned given {
+      layout.plan(given.request()) returns seats
+        and text == report.describe_layout(given.request(), seats)
+    }
+  }
+
+  // A request that's read gets its layout, or else its refusal and exit code 1.
+  claim io.write_stdout.calls.size <= 1
+  claim after cli.read<Options>(_, _, _, _, _) returned given {
+    if layout.plan(given.request()) fails layout.Refusal(refused) {
+      result == 1
+        and any io.report(_, line) returned _ { line == refusal_line(given.request(), refused) }
+    } else {
+      io.write_stdout called and result == if io.write_stdout returned _ { 0 } else { 3 }
+    }
+  }
+
   options = cli.read<Options>("ring-spacer") catch e { return cli.report(e) }
   wanted = options.request()
-  planned = layout.plan(wanted) catch refusal {
-    reason = report.describe_refusal(wanted, refusal)
-    return io.report(1, "ring-spacer: refused: {system.unquoted_line(reason)}")
-  }
+  planned = layout.plan(wanted) catch refusal { return io.report(1, refusal_line(wanted, refusal)) }
 
   io.write_stdout(report.describe_layout(wanted, planned)) catch e {
     return io.report(3, "ring-spacer: output was lost: {e}")
