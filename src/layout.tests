@@ -135,6 +135,12 @@ test "the distance to the next seat gets more places where stepping would thin t
   expect planned(stones, 10, 360, 0.28).seats.all(seat => seat.to_next == 2.0905)
 }
 
+test "stepping keeps the minimum across nearly 180° of a huge circle" {
+  // If its extra places were rounded to the nearest, no number of them would be enough.
+  stones: Diameters = [31_490.540457, 182_923.69661, 210_061.122442]
+  expect planned(stones, 140_640.338785, 360, 84_788.268043).seats.size == 3
+}
+
 // Generated requests reach the ends of every range, far from any real ring.
 test "any request is either refused, or filled from 0 to the end of its arc" (request: Request) {
   layout = plan(request) catch _ { return }
@@ -164,4 +170,22 @@ test "the minimum can be raised right up to the gap, and no further" (
   gap = solver.solve(Request { diameters, radius: 14, arc: span, min_metal: 0 }).gap
   expect planned(diameters, 14, span, gap).seats.size == stones.size
   expect planned(diameters, 14, span, gap + 0.000001) fails Refusal.thin_gap(_)
+}
+
+type OpenArc = Int where 240 <= it <= 359
+
+test "on an open arc, the minimum can be raised right up to the thinnest wall" (
+  stones: Stones,
+  arc: OpenArc,
+) {
+  diameters: Diameters = stones.map(tenths => Mm.units(tenths * 100_000))
+  request = Request { diameters, radius: 14, arc: Degrees(arc), min_metal: 0 }
+  wall = walls.thinnest(solved_stones(request, solver.solve(request))).metal
+  expect plan(Request { ..request, min_metal: max(wall + 0.000001, 0) }) fails Refusal(
+    :thin_gap(_) | :thin_wall(_, _, _)
+  )
+  if wall >= 0 {
+    seats = plan(Request { ..request, min_metal: wall }).seats
+    expect seats[seats.size - 1].angle == request.arc
+  }
 }

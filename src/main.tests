@@ -57,6 +57,15 @@ test "prints a full circle, with all the places that its angles need" with scena
   })
 }
 
+test "prints the extra place that stepping around a circle needs" with scenarios {
+  stones = " 1.8".repeat(30)
+  with_tool(() => {
+    lines = run_command("-r 10 -m 0.29{stones}").stdout.lines()
+    expect lines[1] == "Gap: 0.291 mm (minimum 0.290 mm)"
+    expect lines[33] == "   30     1.800  348.000  60.737   2.0905"
+  })
+}
+
 test "a refusal says how far short the metal falls, and prints no marks" with scenarios {
   with_tool(() => {
     expect run_command("-r 10 -a 60 -m 0.25 9.9 9.9")
