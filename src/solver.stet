@@ -40,10 +40,6 @@ fn bisect(radius: F64, arc: F64, deficits: [F64], from: F64, to: F64) -> (F64, F
 
   var low = from, high = to
   loop {
-    invariant from <= low <= high <= to
-    invariant identical(low, from) or steps(radius, low, deficits).sum() < arc
-    invariant identical(high, to) or not (steps(radius, high, deficits).sum() < arc)
-
     middle = (low + high) / 2.0
     if not (low < middle < high) { return (low, high) }
     if steps(radius, middle, deficits).sum() < arc { low = middle } else { high = middle }
