@@ -63,12 +63,13 @@ fn main() -> u8 {
   // What's printed is the layout for the request on the command line.
   claim before io.write_stdout(text) {
     any cli.read<Options>(_, _, _, _, _) returned given {
-      layout.plan(given.request()) returns seats
-        and text == report.describe_layout(given.request(), seats)
+      layout.plan(given.request()) returns marks
+        and text == report.describe_layout(given.request(), marks)
     }
   }
 
-  // A request that's read gets its layout, or else its refusal and exit code 1.
+  // The command line is read, and its request gets its layout, or else its refusal and exit code 1.
+  claim cli.read called
   claim io.write_stdout.calls.size <= 1
   claim after cli.read<Options>(_, _, _, _, _) returned given {
     if layout.plan(given.request()) fails layout.Refusal(refused) {

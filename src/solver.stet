@@ -136,14 +136,14 @@ pub fn solve(request: Request) -> Solution {
   prove identical(from, reach(widths[widest]) - reach(widths[narrowest]))
   prove -2e6 <= from <= 2e6
   prove 0.0 <= to <= 3e6
-  doubled_gap_at_to = Mm(request.radius) * 4 - widths[widest]
+  twice_largest_gap = Mm(request.radius) * 4 - widths[widest]
   if from > to or steps(radius, from, deficits).sum() > arc {
-    max_gap = min(-widths[narrowest], doubled_gap_at_to).div(2, :ceiling)
+    max_gap = min(-widths[narrowest], twice_largest_gap).div(2, :ceiling)
     fail Unsolvable { cause: :crowded, max_gap }
   }
 
   if steps(radius, to, deficits).sum() < arc - angle_noise {
-    fail Unsolvable { cause: :sparse, max_gap: doubled_gap_at_to.div(2, :ceiling) }
+    fail Unsolvable { cause: :sparse, max_gap: twice_largest_gap.div(2, :ceiling) }
   }
 
   // The answer is `high`, which stays exact when two stones are opposite each other. The angles'

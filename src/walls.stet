@@ -44,6 +44,8 @@ pub fn set_by_distance_along(request: Request, alongs: [Mm]) -> List<Stone> {
 // Walks dividers around the circle, from each seat to the next. If rounding has opened them wider
 // than the circle, they mark its far side.
 pub fn set_by_stepping(request: Request, to_nexts: [Step?]) -> List<Stone> {
+  claim result.size == to_nexts.size
+
   var stones = List<Stone>(), radians = 0.0
   for i, to_next in to_nexts {
     stones.push(placed(request.radius, radians, request.diameters[i]))
