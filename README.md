@@ -23,6 +23,8 @@ Build it with `stet build -o tmp/ring-spacer`. Give it the radius of the circle 
 
 **A partial arc runs from the first stone's center to the last one's,** so half of each end stone lies outside it. Leave out `--arc`, or give 360, for a full circle, which has one more gap from the last stone back to the first. Set dividers by "To next", or measure with a tape by "Along". Both are on the circle of centers, so if you mark a surface at another radius, use the angles.
 
+Walking dividers from seat to seat adds up the rounding of "To next", by up to about 0.0005 mm a stone in an ordinary ring. The minimum metal allows for that, but the gap that closes a circle can end up more than 0.01 mm from the others. So with many stones, mark by "Along" or the angles, and use "To next" as a check.
+
 If the metal would be too thin between any two stones, including the two ends of an arc that nearly closes, it prints no marks:
 
     $ tmp/ring-spacer --radius 9.5 --arc 120 --min-metal 0.6 2 2.5 3 3.5 3 2.5 2
@@ -31,10 +33,25 @@ If the metal would be too thin between any two stones, including the two ends of
 It exits with 0 for a layout, 1 for a refusal, 2 for a wrong command line and 3 if the output couldn't be written.
 
 ## How sure it is
-**Proved:** each stone gets one seat, in the order given. A refused layout is never printed. When the gap or another wall is refused as too thin, the shortfall is above zero, and is the minimum less the metal that's reported.
+The claims are about runs that finish. That the program doesn't crash is only tested.
 
-**Checked on every run,** with a proof that no layout skips the checks:
-- Each gap, including the one that closes a circle, is within 0.005 mm of the stated gap, whether it's worked out from Angle, Along or To next. So any two agree to within 0.01 mm. If they didn't, the program would crash and print no marks.
-- At the printed angles, every two stones have at least the minimum metal between them.
+**Proved:**
+- Each stone gets one seat, in the order given.
+- A request gets its layout if a gap fills the arc, and that gap and every other wall are at least the minimum. Exactly the minimum is enough. Otherwise it's refused.
+- The solver gives up only if the stones overrun the arc or the circle with two of them on one center, or stop short with two of them opposite each other. Otherwise its gap is within 0.00000052 mm of where the stones' angles, added up in floats, reach the end of the arc.
+- A refusal for a thin gap has the solver's gap, and one for a thin wall has the thinnest wall and its two stones, each rounded down by less than 0.001 mm. One for stones that don't fit has the gap that's at the limit above. In all three the shortfall is above zero, and is the minimum less the metal that's reported.
+- The text that's printed is the layout for the numbers on the command line, and is printed once. A refused request prints no layout, and gets its own message and exit code 1.
+- The heading's count and lengths, each stone's row, and a refusal's stones, metal and shortfall have the numbers that were worked out, with no digit lost.
 
-**Only tested:** the trigonometry that those checks measure with, that the solver finds the gap and fills the arc, that a refusal is deserved and its figures are right, reading the command line, and writing the numbers out. The tests use figures with known answers and generated rings, and test/recompute.py works out 1,500 random rings again from the built program's output.
+**Checked on every run,** with a proof that no layout skips the checks. If one failed, the program would crash and print no marks.
+- Each gap, including the one that closes a circle, is within 0.005 mm of the stated gap, whether it's worked out from Angle, from Along or from its own To next. So any two agree to within 0.01 mm.
+- By Angle, every two stones have at least the minimum metal between them.
+- By Along, or by walking dividers from the first seat to the last, every two stones have at least the minimum less 0.001 mm. So do two neighbors by their own To next.
+- The seats start at 0° and go forward, less than once around. On a partial arc the last is within 0.001° and 0.001 mm of the end. Angle and Along mark the same place to within 0.001 mm.
+
+**Only tested:**
+- The trigonometry. The prover knows nothing about sines, so it isn't proved that a larger gap takes up a larger angle, that the stones are placed rightly from the gap or from the marks, or that a wall is measured rightly. Whether a wall deserves its refusal rests on those.
+- What Stet's libraries do: parsing the command line, reading the arc from a float and writing it in the heading, lining up the table's columns, and escaping a message.
+- The wording around the numbers, and the key below the table.
+
+The tests use figures with known answers and generated rings. test/recompute.py shares no code with the program, and works out 1,500 random rings again from the built program's output. It tries about 1,000 more with the minimum right at their thinnest wall, and just past it.
