@@ -135,6 +135,19 @@ test "the distance to the next seat gets more places where stepping would thin t
   expect planned(stones, 10, 360, 0.28).seats.all(seat => seat.to_next == 2.0905)
 }
 
+test "stepping around a circle closes it with the same gap as the others" {
+  request = Request { diameters: List.filled(30, 1.8), radius: 10, arc: 360, min_metal: 0.2 }
+  stones = walls.set_by_stepping(request, plan(request).seats.map(seat => seat.to_next))
+  closing_gap = walls.metal_between(stones[29], stones[0])
+  expect (closing_gap - walls.metal_between(stones[0], stones[1])).abs() <= 0.01
+}
+
+test "a step of nearly 180° lands at the end of the arc" {
+  // The arc is 25.212 mm long.
+  step = planned([4.3, 2], 8.07, 179, 0.2).seats[0].to_next else panic("there's a next seat")
+  expect (16.14 * (F64(step) / 16.14).asin() - 25.212).abs() <= 0.005
+}
+
 test "stepping keeps the minimum across nearly 180° of a huge circle" {
   // If its extra places were rounded to the nearest, no number of them would be enough.
   stones: Diameters = [31_490.540457, 182_923.69661, 210_061.122442]
