@@ -192,6 +192,12 @@ pub fn plan(request: Request) -> Layout {
 
   claim if succeeds { has_equal_gaps(request, result) }
 
+  // Walking dividers gives the same seats and gaps, on any circle that's up to a meter across.
+  claim if succeeds and request.radius <= 500 {
+    angles = result.seats.map(seat => seat.angle)
+    walls.stepping_agrees(request, angles, result.seats.map(seat => seat.to_next), result.gap)
+  }
+
   // No stone can drop out: any two have the minimum between them, whether or not they're neighbors.
   claim if succeeds {
     every other in 0..result.seats.size {

@@ -57,9 +57,13 @@ pub fn set_by_stepping(request: Request, to_nexts: [Step?]) -> List<Stone> {
   stones
 }
 
-fn clearance(stone: Stone, other: Stone) -> F64 {
+fn center_distance(stone: Stone, other: Stone) -> F64 {
   (across, up) = (other.x - stone.x, other.y - stone.y)
-  (across * across + up * up).sqrt() - stone.radius - other.radius
+  (across * across + up * up).sqrt()
+}
+
+fn clearance(stone: Stone, other: Stone) -> F64 {
+  center_distance(stone, other) - stone.radius - other.radius
 }
 
 pub fn metal_between(stone: Stone, other: Stone) -> Mm { nearest_mm(clearance(stone, other)) }
@@ -109,6 +113,22 @@ pub fn leaves_gap(radius: Length, seat: Seat, next: Seat, gap: Mm) -> Bool {
     metal_by_distance_along(radius, seat, next),
     metal_across(F64(to_next), seat, next),
   ].all(metal => (metal - gap).abs() <= gap_tolerance)
+}
+
+// How far from its angle's mark stepping may put a seat, in mm.
+const max_drift = 0.005
+
+// Returns true if dividers that are walked from the first seat to the last land where the angles
+// do, and leave this gap everywhere, including where a circle closes.
+pub fn stepping_agrees(request: Request, angles: [Degrees], to_nexts: [Step?], gap: Mm) -> Bool {
+  stepped = set_by_stepping(request, to_nexts)
+  seated = set_by_angle(request, angles)
+  lands_on_seats = every i, stone in stepped { center_distance(stone, seated[i]) <= max_drift }
+  has_gaps = every i in 0..request.gap_count() {
+    (metal_between(stepped[i], stepped[request.next_stone(i)]) - gap).abs() <= gap_tolerance
+  }
+
+  lands_on_seats and has_gaps
 }
 
 // Returns the distance along the circle that an angle spans.

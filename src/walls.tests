@@ -45,6 +45,19 @@ test "each way of marking sets the stones of a 6-8-10 triangle 1 mm apart" {
   expect all_leave(stones, 1) and not all_leave(stones, 1.000001)
 }
 
+test "the check notices steps that add up to an unequal closing gap, or to a missed seat" {
+  hexagon = Request { diameters: List.filled(6, 3), radius: 10, arc: 360, min_metal: 0 }
+  angles: List<Degrees> = [0, 60, 120, 180, 240, 300]
+  expect stepping_agrees(hexagon, angles, List.filled(6, each(9.9992, 10, 10.0008)), 7)
+
+  // These land within 0.005 mm of their seats, and leave 6.996 mm to close the circle.
+  expect not stepping_agrees(hexagon, angles, List.filled(6, 10.0008), 7.002)
+
+  // An arc has no closing gap, but its last seat is 0.006 mm out.
+  arc = Request { ..hexagon, arc: 300 }
+  expect not stepping_agrees(arc, angles, List.filled(6, each(9.999, 10.001)), 7)
+}
+
 // Checks seats at these angles, on a circle of radius 10.
 fn fills(arc: Arc, angles: [Degrees]) -> Bool {
   seats = angles.map(angle => Seat { ..first, angle, along: arc_length(10, angle) })

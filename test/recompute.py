@@ -77,14 +77,21 @@ def check_layout(ring, output):
 
     by_angle = [math.radians(angle) for angle in degrees]
     by_along = [float(row[3]) / ring.radius for row in rows]
+    steps = [2 * math.asin(min(float(row[4]) / (2 * ring.radius), 1)) for row in rows[:-1]]
+    by_stepping = list(itertools.accumulate(steps, initial=0))
     gaps = [float(re.search(r"Gap: (\S+)", output)[1])]
     for i, j in ring.neighbors:
         by_chord = float(rows[i][4]) - ring.reach(i, j)
         gaps += [ring.metal(by_angle, i, j), ring.metal(by_along, i, j), by_chord]
     assert max(gaps) - min(gaps) <= 0.01
 
-    steps = (2 * math.asin(min(float(row[4]) / (2 * ring.radius), 1)) for row in rows[:-1])
-    by_stepping = list(itertools.accumulate(steps, initial=0))
+    # On a circle that's over a meter across, no chord can place a seat nearly 180° away.
+    if ring.radius <= 500 or max(steps) < math.radians(179.9):
+        stepped_gaps = [ring.metal(by_stepping, i, j) for i, j in ring.neighbors]
+        assert max(gaps + stepped_gaps) - min(gaps + stepped_gaps) <= 0.01
+        drift = max(abs(stepped - angle) for stepped, angle in zip(by_stepping, by_angle))
+        assert ring.radius * drift <= 0.005 + RESOLUTION
+
     assert ring.thinnest_wall(by_angle) >= ring.min_metal - RESOLUTION
     for metal in [min(gaps), ring.thinnest_wall(by_along), ring.thinnest_wall(by_stepping)]:
         assert metal >= ring.min_metal - 0.001 - RESOLUTION
