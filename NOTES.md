@@ -3,10 +3,10 @@
 ## Open questions
 - **Should stones that aren't neighbors keep the minimum too?** SPEC.md only speaks of the gap between neighbors. But the two ends of an arc that nearly closes, or two large stones with a tiny one between them, can come closer than that gap, and even overlap. Such a wall lets stones drop out just the same, so the layout is refused.
 - **May neighbors be more than half the circle apart,** as two stones on a 270° arc would be? The chord between them would then cross the other side of the ring, and more than one gap could fill the arc. The layout is refused.
-- **Is To next a "printed position" in rule 1?** It's taken as the distance across one gap, and Angle and Along as the positions. If dividers are walked around a circle, its rounding adds up in the closing gap: 30 stones of 1.8 mm at a radius of 10 close with 0.278 mm, where the others have 0.291 mm. To next gets more places if that threatens the minimum, but not just to keep that gap equal, since many ordinary rings would then need a fourth.
+- **Does a circle that's over a meter across matter?** There, a step within about 0.1° of 180° can need more than To next's nine places. Dividers that are walked across it then miss their seat, by up to about 0.1 mm at a radius of 1 km, which breaks rules 1 and 4. Angle and Along are still right, so the layout is printed. The alternative is to limit the radius to 500 mm.
 
 ## Rules that must always hold
-1. When I work the gaps out again from the printed positions, they agree to within 0.01 mm, including the one that closes a full circle.
+1. When I work the gaps out again from the printed positions, they agree to within 0.01 mm, including the one that closes a full circle. That goes for Angle, for Along, and for dividers that are walked by To next.
 2. I'm never given a layout that leaves less metal between any two stones than I asked for.
 3. When the gap or another wall is too thin, I'm told how far short it falls.
 4. Every stone gets one seat, in the order that I gave, and together they fill the arc.
@@ -16,7 +16,7 @@
 - There have to be at least two stones. The minimum metal has no default, and may be 0, which lets stones touch.
 - Lengths are read and compared to the nearest 0.000001 mm, and end at 1,000,000 mm, about where floats stop resolving that.
 - The gap and the distances are printed to the nearest 0.001 mm. So a wall that's marked by distance can be up to 0.001 mm under the minimum, though not one that's marked by angle.
-- If three places would take more than that off a wall, Along or To next gets more. That's mostly To next, whose rounding adds up as dividers are walked from the first seat to the last. It's then rounded down.
+- If three places would take more than that off a wall, Along or To next gets more. To next's extra places are rounded down. With three, it can be up to 0.0005 mm wider than the circle, which means the far side.
 - Angles have three places, and more if rounding would move a seat by over 0.00025 mm or take a wall below the minimum.
 - A refusal rounds the metal down to 0.001 mm, so its gap can read 0.001 mm less than a layout's.
 - A thin gap is reported first. If the gap is enough, the thinnest other wall is reported, with its two stones. Both are judged before the marks are rounded.

@@ -23,7 +23,7 @@ Build it with `stet build -o tmp/ring-spacer`. Give it the radius of the circle 
 
 **A partial arc runs from the first stone's center to the last one's,** so half of each end stone lies outside it. Leave out `--arc`, or give 360, for a full circle, which has one more gap from the last stone back to the first. Set dividers by "To next", or measure with a tape by "Along". Both are on the circle of centers, so if you mark a surface at another radius, use the angles.
 
-Walking dividers from seat to seat adds up the rounding of "To next", by up to about 0.0005 mm a stone in an ordinary ring. The minimum metal allows for that, but the gap that closes a circle can end up more than 0.01 mm from the others. So with many stones, mark by "Along" or the angles, and use "To next" as a check.
+Walking dividers from seat to seat adds up the rounding of "To next", so it gets more places where that would move a seat or change a gap by over 0.005 mm. Your own errors add up too, so with many stones, or two that are nearly opposite, it's easier to mark by "Along" or the angles.
 
 If the metal would be too thin between any two stones, including the two ends of an arc that nearly closes, it prints no marks:
 
@@ -45,6 +45,7 @@ The claims are about runs that finish. That the program doesn't crash is only te
 
 **Checked on every run,** with a proof that no layout skips the checks. If one failed, the program would crash and print no marks.
 - Each gap, including the one that closes a circle, is within 0.005 mm of the stated gap, whether it's worked out from Angle, from Along or from its own To next. So any two agree to within 0.01 mm.
+- On a circle up to a meter across, walking dividers from the first seat to the last gives such gaps too, and lands within 0.005 mm of each Angle.
 - By Angle, every two stones have at least the minimum metal between them.
 - By Along, or by walking dividers from the first seat to the last, every two stones have at least the minimum less 0.001 mm. So do two neighbors by their own To next.
 - The seats start at 0° and go forward, less than once around. On a partial arc the last is within 0.001° and 0.001 mm of the end. Angle and Along mark the same place to within 0.001 mm.

@@ -33,6 +33,9 @@ const max_shift = 0.00025
 // How far below the minimum a wall may be, if it's marked by distance and not by angle.
 const distance_allowance: Mm = 0.001
 
+// On a larger circle, even nine places can be too few for a step of nearly 180°.
+const max_stepping_radius: Mm = 500
+
 // Rounds the metal down, so that a shortfall never looks smaller than it is.
 fn shortfall(request: Request, metal: Mm) -> Shortfall {
   claim result.metal + result.missing == request.min_metal
@@ -107,28 +110,40 @@ fn rounded_step(chord: F64, places: Int) -> Step {
   step else panic("a chord is a few kilometers at most")
 }
 
-// Someone who steps from seat to seat adds up the rounding of every step, so a wall that spans many
-// of them, such as the one that closes a circle, can need more places.
-fn mark_to_nexts(request: Request, solution: solver.Solution) -> List<Step?> {
+// Someone who steps from seat to seat adds up the rounding of every step, which moves the later
+// seats and ends up in the gap that closes a circle. So many steps, or one of nearly 180°, can need
+// more places.
+fn mark_to_nexts(
+  request: Request,
+  solution: solver.Solution,
+  angles: [Degrees],
+  gap: Mm,
+) -> List<Step?> {
   claim result.size == request.diameters.size
   claim walls.all_leave(walls.set_by_stepping(request, result), request.min_metal - 0.001)
+  claim if request.radius <= 500 { walls.stepping_agrees(request, angles, result, gap) }
 
   for places in length_places..=Step.places {
     to_nexts = List.filled_by(request.diameters.size, stone => {
       solution.chords.get(stone).map(chord => rounded_step(chord, places))
     })
 
+    is_best_possible = places == Step.places and request.radius > max_stepping_radius
+    if not (is_best_possible or walls.stepping_agrees(request, angles, to_nexts, gap)) { continue }
+
     stones = walls.set_by_stepping(request, to_nexts)
     if walls.all_leave(stones, request.min_metal - distance_allowance) { return to_nexts }
   }
 
-  panic("stepping from seat to seat leaves a wall too thin")
+  panic("stepping from seat to seat misses a seat or leaves a wall too thin")
 }
 
 // Each number is rounded from the solution, and not from another mark, so errors don't add up.
-fn mark_seats(request: Request, solution: solver.Solution) -> List<Seat> {
+fn mark_seats(request: Request, solution: solver.Solution, gap: Mm) -> List<Seat> {
   claim result.map(seat => seat.diameter) == request.diameters
-  claim result.map(seat => seat.to_next) == mark_to_nexts(request, solution)
+  claim result.map(seat => seat.angle) == mark_angles(request, solution)
+  claim result.map(seat => seat.to_next)
+    == mark_to_nexts(request, solution, mark_angles(request, solution), gap)
   claim every other in 0..result.size {
     every stone in 0..other {
       walls.metal_by_angle(request.radius, result[stone], result[other]) >= request.min_metal
@@ -144,7 +159,7 @@ fn mark_seats(request: Request, solution: solver.Solution) -> List<Seat> {
 
   angles = mark_angles(request, solution)
   alongs = mark_alongs(request, solution)
-  to_nexts = mark_to_nexts(request, solution)
+  to_nexts = mark_to_nexts(request, solution, angles, gap)
   List.filled_by(request.diameters.size, stone => Seat {
     diameter: request.diameters[stone],
     angle: angles[stone],
@@ -280,10 +295,10 @@ pub fn plan(request: Request) -> Layout {
     fail Refusal.thin_wall(wall.stone, wall.other, shortfall(request, wall.metal))
   }
 
-  seats = mark_seats(request, solution)
+  gap = rounded(solution.gap)
+  seats = mark_seats(request, solution, gap)
   if not walls.fills_arc(request, seats) { panic("the seats don't fill the arc") }
 
-  gap = rounded(solution.gap)
   for stone in 0..request.gap_count() {
     seat = seats[stone]
     next = seats[request.next_stone(stone)]

@@ -129,10 +129,16 @@ test "distances along the circle get more places where two roundings would take 
 }
 
 test "the distance to the next seat gets more places where stepping would thin the last wall" {
-  // The chord is 2.090569 mm, and 29 steps of 2.091 mm leave 0.278 mm to close the circle.
-  stones: Diameters = List.filled(30, 1.8)
-  expect planned(stones, 10, 360, 0.279).seats.all(seat => seat.to_next == 2.091)
-  expect planned(stones, 10, 360, 0.28).seats.all(seat => seat.to_next == 2.0905)
+  // The chord is 7.653669 mm, and 7 steps of 7.654 mm leave 0.2513 mm to close the circle.
+  stones: Diameters = List.filled(8, 7.4)
+  expect planned(stones, 10, 360, 0.2523).seats.all(seat => seat.to_next == 7.654)
+  expect planned(stones, 10, 360, 0.2524).seats.all(seat => seat.to_next == 7.6536)
+}
+
+test "the distance to the next seat gets more places where stepping would miss the last seat" {
+  // The chord is 2.090569 mm, and 29 steps of 2.091 mm would go 0.013 mm too far.
+  seats = planned(List.filled(30, 1.8), 10, 360, each(0, 0.279, 0.28)).seats
+  expect seats.all(seat => seat.to_next == 2.0905)
 }
 
 test "stepping around a circle closes it with the same gap as the others" {
@@ -146,6 +152,14 @@ test "a step of nearly 180° lands at the end of the arc" {
   // The arc is 25.212 mm long.
   step = planned([4.3, 2], 8.07, 179, 0.2).seats[0].to_next else panic("there's a next seat")
   expect (16.14 * (F64(step) / 16.14).asin() - 25.212).abs() <= 0.005
+}
+
+test "two steps of all but 180° land on their seats, on a circle that's a meter across" {
+  expect planned([0.000001, 1, 0.000001], each(499.999999, 500), 359.999999, 0).seats.size == 3
+}
+
+test "a larger circle gets every place, even if that's too few to step across 180°" {
+  expect planned([3, 3], 999_999.9997, 360, 0.2).seats[0].to_next == 1_999_999.999399999
 }
 
 test "stepping keeps the minimum across nearly 180° of a huge circle" {
