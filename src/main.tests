@@ -66,6 +66,14 @@ test "prints the extra place that stepping around a circle needs" with scenarios
   })
 }
 
+test "a layout's gap doesn't read as less than its minimum" with scenarios {
+  // The gap is 0.2034 mm, and the minimum is 0.008 inches.
+  with_tool(() => {
+    lines = run_command("-r 10 -a 60 -m 0.2032 9.7966 9.7966").stdout.lines()
+    expect lines[1] == "Gap: 0.2034 mm (minimum 0.2032 mm)"
+  })
+}
+
 test "a refusal says how far short the metal falls, and prints no marks" with scenarios {
   with_tool(() => {
     expect run_command("-r 10 -a 60 -m 0.25 9.9 9.9")
