@@ -213,6 +213,12 @@ pub fn plan(request: Request) -> Layout {
     walls.stepping_agrees(request, angles, result.seats.map(seat => seat.to_next), result.gap)
   }
 
+  // The stated gap is the one that fills the arc, and never reads as less than the minimum.
+  claim if succeeds { result.gap >= request.min_metal }
+  claim if succeeds and solver.solve(request) returns solution {
+    -0.0005 <= result.gap - solution.gap <= 0.0005
+  }
+
   // No stone can drop out: any two have the minimum between them, whether or not they're neighbors.
   claim if succeeds {
     every other in 0..result.seats.size {

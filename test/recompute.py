@@ -80,6 +80,7 @@ def check_layout(ring, output):
     steps = [2 * math.asin(min(float(row[4]) / (2 * ring.radius), 1)) for row in rows[:-1]]
     by_stepping = list(itertools.accumulate(steps, initial=0))
     gaps = [float(re.search(r"Gap: (\S+)", output)[1])]
+    assert gaps[0] >= ring.min_metal
     for i, j in ring.neighbors:
         by_chord = float(rows[i][4]) - ring.reach(i, j)
         gaps += [ring.metal(by_angle, i, j), ring.metal(by_along, i, j), by_chord]
