@@ -15,7 +15,8 @@
 ## Other rules
 - There have to be at least two stones. The minimum metal has no default, and may be 0, which lets stones touch.
 - Lengths are read and compared to the nearest 0.000001 mm, and end at 1,000,000 mm, about where floats stop resolving that.
-- The gap and the distances are printed to the nearest 0.001 mm. So a wall that's marked by distance can be up to 0.001 mm under the minimum, though not one that's marked by angle.
+- The gap is printed to the nearest 0.001 mm, and gets more places if it would then read as less than the minimum.
+- The distances are printed to the nearest 0.001 mm. So a wall that's marked by distance can be up to 0.001 mm under the minimum, though not one that's marked by angle.
 - If three places would take more than that off a wall, Along or To next gets more. To next's extra places are rounded down. With three, it can be up to 0.0005 mm wider than the circle, which means the far side.
 - Angles have three places, and more if rounding would move a seat by over 0.00025 mm or take a wall below the minimum.
 - A refusal rounds the metal down to 0.001 mm, so its gap can read 0.001 mm less than a layout's.

@@ -45,8 +45,21 @@ fn shortfall(request: Request, metal: Mm) -> Shortfall {
   Shortfall { metal: shown, missing: request.min_metal - shown }
 }
 
-fn rounded(length: Mm, places: Int = length_places) -> Mm {
+fn rounded(length: Mm, places: Int) -> Mm {
   length.round(places, :half_even) else panic("a mark is a few kilometers at most")
+}
+
+// Rounds the gap to the fewest places that don't take it below the minimum.
+fn stated_gap(gap: Mm, min_metal: Mm) -> Mm {
+  claim if gap >= min_metal { result >= min_metal }
+  claim -0.0005 <= result - gap <= 0.0005
+
+  for places in length_places..Mm.places {
+    stated = rounded(gap, places)
+    if stated >= min_metal { return stated }
+  }
+
+  gap
 }
 
 fn rounded_angles(solution: solver.Solution, places: Int) -> List<Degrees> {
@@ -301,7 +314,7 @@ pub fn plan(request: Request) -> Layout {
     fail Refusal.thin_wall(wall.stone, wall.other, shortfall(request, wall.metal))
   }
 
-  gap = rounded(solution.gap)
+  gap = stated_gap(solution.gap, request.min_metal)
   seats = mark_seats(request, solution, gap)
   if not walls.fills_arc(request, seats) { panic("the seats don't fill the arc") }
 

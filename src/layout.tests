@@ -34,6 +34,15 @@ test "a gap of exactly the minimum is enough, and any less isn't" {
   })
 }
 
+test "the gap gets the fewest places that don't take it below the minimum" {
+  // The gap is 0.203412 mm.
+  stones: Diameters = [9.796588, 9.796588]
+  expect planned(stones, 10, 60, 0.203).gap == 0.203
+  expect planned(stones, 10, 60, each(0.203001, 0.2034)).gap == 0.2034
+  expect planned(stones, 10, 60, 0.203401).gap == 0.20341
+  expect planned(stones, 10, 60, 0.203412).gap == 0.203412
+}
+
 test "stones may touch if the minimum is 0, but not overlap" {
   expect planned([10, 10], 10, 60, 0).gap == 0
   expect planned([12, 12], 10, 60, 0) fails Refusal.thin_gap(Shortfall { metal: -2, missing: 2 })
