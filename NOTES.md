@@ -3,6 +3,7 @@
 ## Open questions
 - **Should stones that aren't neighbors keep the minimum too?** SPEC.md only speaks of the gap between neighbors. But the two ends of an arc that nearly closes, or two large stones with a tiny one between them, can come closer than that gap, and even overlap. Such a wall lets stones drop out just the same, so the layout is refused.
 - **May neighbors be more than half the circle apart,** as two stones on a 270° arc would be? The chord between them would then cross the other side of the ring, and more than one gap could fill the arc. The layout is refused.
+- **May a mark by distance leave 0.001 mm less than the minimum?** Rule 2 holds exactly for the gap and for Angle, but Along and To next are allowed that much. `-r 10.6 -a 90 -m 0.249 2 1.7 3.2 3.5 2.7 1.9 2.2` leaves 0.2488 mm between stones 4 and 5 by Along. That's finer than anyone can mark, so it's accepted. The alternative is more places whenever the gap is that close to the minimum, and refusing a gap of just the minimum where no number of places is enough.
 - **Does a circle that's over a meter across matter?** There, a step within about 0.1° of 180° can need more than To next's nine places. Dividers that are walked across it then miss their seat, by up to about 0.1 mm at a radius of 1 km, which breaks rules 1 and 4. Angle and Along are still right, so the layout is printed. The alternative is to limit the radius to 500 mm.
 
 ## Rules that must always hold

@@ -30,16 +30,19 @@ If the metal would be too thin between any two stones, including the two ends of
     $ tmp/ring-spacer --radius 9.5 --arc 120 --min-metal 0.6 2 2.5 3 3.5 3 2.5 2
     ring-spacer: refused: the gap would be 0.548 mm, which is 0.052 mm short of the 0.600 mm minimum
 
-It exits with 0 for a layout, 1 for a refusal, 2 for a wrong command line and 3 if the output couldn't be written.
+It also refuses if two neighbors would have to be more than half the circle apart, as two stones on a 270° arc would.
+
+It exits with 0 for a layout, 1 for a refusal, 2 for a wrong command line and 3 if the layout couldn't be written.
 
 ## How sure it is
 The claims are about runs that finish. That the program doesn't crash is only tested.
 
 **Proved:**
 - Each stone gets one seat, in the order given.
-- A request gets its layout if a gap fills the arc, and that gap and every other wall are at least the minimum. Exactly the minimum is enough. Otherwise it's refused.
+- A request gets its layout if the solver finds a gap, and that gap and every other wall measure at least the minimum, to the nearest 0.000001 mm. Exactly the minimum is enough. Otherwise it's refused.
+- The stated gap is within 0.0005 mm of the solver's, and is never less than the minimum.
 - The solver gives up only if the stones overrun the arc or the circle with two of them on one center, or stop short with two of them opposite each other. Otherwise its gap is within 0.00000052 mm of where the stones' angles, added up in floats, reach the end of the arc.
-- A refusal for a thin gap has the solver's gap, and one for a thin wall has the thinnest wall and its two stones, each rounded down by less than 0.001 mm. One for stones that don't fit has the gap that's at the limit above. In all three the shortfall is above zero, and is the minimum less the metal that's reported.
+- A refusal for a thin gap has the solver's gap, and one for a thin wall has the thinnest wall and its two stones, each rounded down by less than 0.001 mm. One for stones that don't fit has the gap at which two of them would share a center or be opposite each other. In all three the shortfall is above zero, and is the minimum less the metal that's reported.
 - The text that's printed is the layout for the numbers on the command line, and is printed once. A refused request prints no layout, and gets its own message and exit code 1.
 - The heading's count and lengths, each stone's row, and a refusal's stones, metal and shortfall have the numbers that were worked out, with no digit lost.
 
