@@ -188,6 +188,27 @@ fn refusal_for(request: Request, unsolvable: solver.Unsolvable) -> Refusal {
   :crowded(Shortfall { metal: unsolvable.max_gap, missing: request.min_metal - unsolvable.max_gap })
 }
 
+// Makes every refusal, so that a size can be judged without working out its marks.
+fn accepted_solution(request: Request) -> solver.Solution {
+  solution = solver.solve(request) catch unsolvable { fail refusal_for(request, unsolvable) }
+  if solution.gap < request.min_metal { fail Refusal.thin_gap(shortfall(request, solution.gap)) }
+
+  wall = walls.thinnest(solved_stones(request, solution))
+  if wall.metal < request.min_metal {
+    fail Refusal.thin_wall(wall.stone, wall.other, shortfall(request, wall.metal))
+  }
+
+  solution
+}
+
+// Returns none if the request gets a layout.
+pub fn refusal(request: Request) -> Refusal? {
+  _ = accepted_solution(request) catch reason { return reason }
+  none
+}
+
+pub fn accepts(request: Request) -> Bool { refusal(request) is none }
+
 // Stone i's gap is measured to the next stone, and the last stone's to the first in a full circle.
 spec fn has_equal_gaps(request: Request, layout: Layout) -> Bool {
   count = layout.seats.size
@@ -200,6 +221,8 @@ spec fn has_equal_gaps(request: Request, layout: Layout) -> Bool {
 }
 
 pub fn plan(request: Request) -> Layout {
+  claim succeeds == accepts(request)
+
   // Each stone gets one seat, in order.
   claim if succeeds {
     result.seats.size == request.diameters.size and every stone in 0..result.seats.size {
@@ -306,14 +329,7 @@ pub fn plan(request: Request) -> Layout {
     }
   }
 
-  solution = solver.solve(request) catch unsolvable { fail refusal_for(request, unsolvable) }
-  if solution.gap < request.min_metal { fail Refusal.thin_gap(shortfall(request, solution.gap)) }
-
-  wall = walls.thinnest(solved_stones(request, solution))
-  if wall.metal < request.min_metal {
-    fail Refusal.thin_wall(wall.stone, wall.other, shortfall(request, wall.metal))
-  }
-
+  solution = accepted_solution(request)
   gap = stated_gap(solution.gap, request.min_metal)
   seats = mark_seats(request, solution, gap)
   if not walls.fills_arc(request, seats) { panic("the seats don't fill the arc") }

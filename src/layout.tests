@@ -225,3 +225,12 @@ test "on an open arc, the minimum can be raised right up to the thinnest wall" (
     expect seats[seats.size - 1].angle == request.arc
   }
 }
+
+test "a request is judged the same without its marks" (request: Request) {
+  _ = plan(request) catch reason {
+    expect refusal(request) == reason
+    return
+  }
+
+  expect accepts(request)
+}
