@@ -1,9 +1,10 @@
-// ring-spacer --radius MM [--arc DEGREES] --min-metal MM DIAMETER...
+// ring-spacer --radius MM|fit [--arc DEGREES] --min-metal MM DIAMETER...
 //
 // Exits with 1 if the layout is refused, 2 for a wrong command line, and 3 if output was lost.
 import cli
 import io
 import system
+import ./fit
 import ./layout
 import ./report
 import ./request { Degrees, Mm, Request, nearest_mm }
@@ -11,7 +12,7 @@ import ./request { Degrees, Mm, Request, nearest_mm }
 // Spaces round stones around a ring with equal gaps, and prints where to drill each seat.
 data Options {
   diameters: DiameterArguments,  // the stones' diameters in mm, in order
-  radius: LengthArgument,        // radius of the circle that the stones' centers lie on
+  radius: RadiusArgument,        // of the circle that the centers lie on, or fit for the smallest
   arc: ArcArgument = 360.0,      // from the first center to the last, or 360 for a full circle
   min_metal: ThicknessArgument,  // the thinnest metal allowed between stones
 }
@@ -23,8 +24,34 @@ Options is cli.Cli {
   min_metal as "-m --min-metal MM"
 }
 
+// A size that's typed, or left for the program to find.
+type SizeArgument = typed(F64) | fit
+
+SizeArgument is Shown {
+  fn text(self) -> Text {
+    if self is :typed(size) { "{size}" } else { "fit" }
+  }
+}
+
+SizeArgument is FromText {
+  misfit = "has to be a number, such as 0.5 or 1e-8"
+
+  fn read(text: Str) -> SizeArgument? {
+    if text == "fit" { :fit } else { :typed(try text.to_float()) }
+  }
+}
+
+fn SizeArgument.typed_or(self, other: F64) -> F64 {
+  if self is :typed(size) { size } else { other }
+}
+
 // These are floats, so that a number from a calculator can be passed with all its digits.
 type LengthArgument = F64 where 0.000001 <= it <= 1e6, "has to be from 0.000001 to 1000000 mm"
+
+type RadiusArgument = SizeArgument
+  where it is not :typed(radius) or 0.000001 <= radius <= 1e6,
+    "has to be from 0.000001 to 1000000 mm"
+
 type ThicknessArgument = F64 where 0.0 <= it <= 1e6, "has to be from 0 to 1000000 mm"
 type ArcArgument = F64 where 0.000001 <= it <= 360.0, "has to be from 0.000001 to 360 degrees"
 type DiameterArguments = List<LengthArgument> where it.size >= 2, "needs at least two stones"
@@ -34,19 +61,29 @@ spec fn is_nearest(length: Mm, given: F64) -> Bool {
   (F64(length.units) - given * 1e6).abs() <= 0.51
 }
 
-fn Options.request(self) -> Request {
+// A size that's to be fitted starts at its largest.
+fn Options.typed_request(self) -> Request {
   claim result.diameters.size == @diameters.size
   claim every i, diameter in result.diameters { is_nearest(diameter, @diameters[i]) }
-  claim is_nearest(result.radius, @radius) and is_nearest(result.min_metal, @min_metal)
+  claim is_nearest(result.min_metal, @min_metal)
+  claim if @radius is :typed(radius) { is_nearest(result.radius, radius) }
   claim Degrees.from_float(@arc, :half_even) is some(arc) and result.arc == arc
 
   Request {
     diameters: @diameters.map(diameter => nearest_mm(diameter)),
-    radius: nearest_mm(@radius),
+    radius: nearest_mm(@radius.typed_or(1e6)),
     arc: Degrees.from_float(@arc, :half_even) else panic("an arc is at most 360°"),
     min_metal: nearest_mm(@min_metal),
   }
 }
+
+// Returns the request with any `fit` filled in, or none if no radius fits.
+fn Options.request(self) -> Request? {
+  typed = @typed_request()
+  if @radius is :fit { fit.with_radius(typed, try fit.smallest_radius(typed)) } else { typed }
+}
+
+const no_radius_line: LogLine = "ring-spacer: refused: no radius fits these stones over this arc"
 
 fn refusal_line(request: Request, refusal: layout.Refusal) -> LogLine {
   claim Str(result)
@@ -63,8 +100,9 @@ fn main() -> u8 {
   // What's printed is the layout for the request on the command line.
   claim before io.write_stdout(text) {
     any cli.read<Options>(_, _, _, _, _) returned given {
-      layout.plan(given.request()) returns marks
-        and text == report.describe_layout(given.request(), marks)
+      given.request() is some(asked)
+        and layout.plan(asked) returns marks
+        and text == report.describe_layout(asked, marks)
     }
   }
 
@@ -72,16 +110,18 @@ fn main() -> u8 {
   claim cli.read called
   claim io.write_stdout.calls.size <= 1
   claim after cli.read<Options>(_, _, _, _, _) returned given {
-    if layout.plan(given.request()) fails layout.Refusal(refused) {
-      result == 1
-        and any io.report(_, line) returned _ { line == refusal_line(given.request(), refused) }
-    } else {
-      io.write_stdout called and result == if io.write_stdout returned _ { 0 } else { 3 }
+    match given.request() {
+      none => result == 1 and any io.report(_, line) returned _ { line == no_radius_line }
+      some(asked) => if layout.plan(asked) fails layout.Refusal(refused) {
+        result == 1 and any io.report(_, line) returned _ { line == refusal_line(asked, refused) }
+      } else {
+        io.write_stdout called and result == if io.write_stdout returned _ { 0 } else { 3 }
+      }
     }
   }
 
   options = cli.read<Options>("ring-spacer") catch e { return cli.report(e) }
-  wanted = options.request()
+  wanted = options.request() else return io.report(1, no_radius_line)
   planned = layout.plan(wanted) catch refusal { return io.report(1, refusal_line(wanted, refusal)) }
 
   io.write_stdout(report.describe_layout(wanted, planned)) catch e {

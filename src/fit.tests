@@ -1,0 +1,34 @@
+import ./request { Arc, Diameters, Thickness }
+
+fn radius_for(diameters: Diameters, arc: Arc, min_metal: Thickness) -> Radius? {
+  smallest_radius(Request { diameters, radius: 1, arc, min_metal })
+}
+
+test "a radius that leaves exactly the minimum is enough" {
+  hexagon: Diameters = List.filled(6, 9.8)
+  expect radius_for(hexagon, 360, 0.2) == 10
+  expect radius_for(hexagon, 360, 0.200001) == 10.01
+}
+
+test "the radius leaves room between stones that aren't neighbors" {
+  // The outer stones are 60° apart either way, so their centers are one radius apart.
+  expect radius_for([9.8, 2, 9.8], 300, 0.2) == 10
+  expect radius_for([9.8, 0.01, 9.8], 60, 0.05) == 9.85
+}
+
+test "the radius is large enough to keep neighbors within 180°" {
+  // The gap is 1 mm when these make a 6-8-10 triangle, which has two of them opposite each other.
+  expect layout.refusal(Request { diameters: [7, 3, 11], radius: 4.99, arc: 360, min_metal: 0 })
+    == :sparse
+  expect radius_for([7, 3, 11], 360, 0) == 5
+}
+
+test "radii run from 0.01 mm to 1,000,000 mm" {
+  expect radius_for([0.001, 0.001], 360, 0) == 0.01
+  expect radius_for([1_000_000, 1_000_000], 60, 0) == 1_000_000
+  expect radius_for([1_000_000, 1_000_000], 60, 0.000001) == none
+}
+
+test "no radius lets two stones fill more than half the circle" {
+  expect radius_for([2, 2], 270, 0.2) == none
+}
