@@ -2,16 +2,27 @@
 //
 // Over a fixed arc, a larger circle widens every wall, and narrows the angle between the neighbors
 // that are furthest apart. So the accepted radii run from some radius all the way up.
+//
+// On a fixed circle, a longer arc widens the angle between any two stones. That thickens their wall
+// until they're opposite each other, and thins it from there on. So the accepted arcs are one run,
+// and a refusal tells which side of it an arc is on.
 import ./layout
-import ./request { Mm, Request }
+import ./request { Degrees, Mm, Request }
+import ./solver
 
 // A size is found in steps of its last place, so it prints just as it was judged.
 pub type Radius = Decimal(2)
+pub type Arc = Decimal(1)
 
 const max_radius: Radius = 1_000_000
+const max_arc: Arc = 359.9
 
 pub fn with_radius(request: Request, radius: Radius) -> Request {
   Request { ..request, radius: Mm.units(radius.units * 10_000) }
+}
+
+pub fn with_arc(request: Request, arc: Arc) -> Request {
+  Request { ..request, arc: Degrees.units(arc.units * 100_000_000_000) }
 }
 
 // Ignores the request's own radius.
@@ -21,4 +32,26 @@ pub fn smallest_radius(request: Request) -> Radius? {
   })
 
   if refused < max_radius.units { Radius.units(refused + 1) } else { none }
+}
+
+// Returns true if the request is refused for something that a shorter arc would only make worse.
+fn is_too_short(request: Request) -> Bool {
+  match layout.refusal(request) {
+    none | some(:sparse) => false
+    some(:thin_gap(_) | :crowded(_)) => true
+    some(:thin_wall(stone, other, _)) => {
+      solution = solver.solve(request) catch _ { panic("a wall is only measured once it's solved") }
+      solution.angles[other] - solution.angles[stone] < 180.0
+    }
+  }
+}
+
+// Ignores the request's own arc.
+pub fn shortest_arc(request: Request) -> Arc? {
+  too_short = max_arc.units.partition_point(below => {
+    is_too_short(with_arc(request, Arc.units(below + 1)))
+  })
+
+  arc = Arc.units(too_short + 1)
+  if arc <= max_arc and layout.accepts(with_arc(request, arc)) { arc } else { none }
 }

@@ -1,7 +1,11 @@
-import ./request { Arc, Diameters, Thickness }
+import ./request { Diameters, Length, Thickness }
 
-fn radius_for(diameters: Diameters, arc: Arc, min_metal: Thickness) -> Radius? {
+fn radius_for(diameters: Diameters, arc: Degrees, min_metal: Thickness) -> Radius? {
   smallest_radius(Request { diameters, radius: 1, arc, min_metal })
+}
+
+fn arc_for(diameters: Diameters, radius: Length, min_metal: Thickness) -> Arc? {
+  shortest_arc(Request { diameters, radius, arc: 360, min_metal })
 }
 
 test "a radius that leaves exactly the minimum is enough" {
@@ -31,4 +35,27 @@ test "radii run from 0.01 mm to 1,000,000 mm" {
 
 test "no radius lets two stones fill more than half the circle" {
   expect radius_for([2, 2], 270, 0.2) == none
+}
+
+test "an arc that leaves exactly the minimum is enough" {
+  expect arc_for([9.8, 9.8], 10, 0.2) == 60
+  expect arc_for([9.8, 9.8], 10, 0.200001) == 60.1
+}
+
+test "the arc leaves room between two large stones with a tiny one between them" {
+  expect arc_for([9.95, 0.01, 9.95], 10, 0.05) == 60
+}
+
+test "an arc is found even if it's the only one" {
+  // Any shorter arc thins the gap, and any longer one is past 180°, or thins the ends' wall.
+  expect arc_for([19.8, 19.8], 10, 0.2) == 180
+  expect arc_for(List.filled(6, 9.8), 10, 0.2) == 300
+  expect arc_for(List.filled(6, 9.8), 10, 0.200001) == none
+}
+
+test "arcs run from 0.1° to 359.9°" {
+  expect arc_for([1, 1], 1000, 0) == 0.1
+
+  // At 359.8° the stones overlap by 0.000008 mm, and at 359.9° the gap is 0.00002 mm.
+  expect arc_for([0.05, 199.94994, 0.05], 50, 0.000016) == 359.9
 }

@@ -1,4 +1,4 @@
-// ring-spacer --radius MM|fit [--arc DEGREES] --min-metal MM DIAMETER...
+// ring-spacer --radius MM|fit [--arc DEGREES|fit] --min-metal MM DIAMETER...
 //
 // Exits with 1 if the layout is refused, 2 for a wrong command line, and 3 if output was lost.
 import cli
@@ -11,11 +11,15 @@ import ./request { Degrees, Mm, Request, nearest_mm }
 
 // Spaces round stones around a ring with equal gaps, and prints where to drill each seat.
 data Options {
-  diameters: DiameterArguments,  // the stones' diameters in mm, in order
-  radius: RadiusArgument,        // of the circle that the centers lie on, or fit for the smallest
-  arc: ArcArgument = 360.0,      // from the first center to the last, or 360 for a full circle
-  min_metal: ThicknessArgument,  // the thinnest metal allowed between stones
-}
+  // the stones' diameters in mm, in order
+  diameters: DiameterArguments,
+  // radius of the circle that the stones' centers lie on, or fit for the smallest that takes them
+  radius: RadiusArgument,
+  // from the first center to the last, 360 for a full circle, or fit for the shortest
+  arc: ArcArgument = :typed(360.0),
+  // the thinnest metal allowed between stones
+  min_metal: ThicknessArgument,
+} where not (radius is :fit and arc is :fit), "only one of --radius and --arc can be fit"
 
 Options is cli.Cli {
   diameters as "DIAMETER",
@@ -47,14 +51,15 @@ fn SizeArgument.typed_or(self, other: F64) -> F64 {
 
 // These are floats, so that a number from a calculator can be passed with all its digits.
 type LengthArgument = F64 where 0.000001 <= it <= 1e6, "has to be from 0.000001 to 1000000 mm"
+type ThicknessArgument = F64 where 0.0 <= it <= 1e6, "has to be from 0 to 1000000 mm"
+type DiameterArguments = List<LengthArgument> where it.size >= 2, "needs at least two stones"
 
 type RadiusArgument = SizeArgument
   where it is not :typed(radius) or 0.000001 <= radius <= 1e6,
     "has to be from 0.000001 to 1000000 mm"
 
-type ThicknessArgument = F64 where 0.0 <= it <= 1e6, "has to be from 0 to 1000000 mm"
-type ArcArgument = F64 where 0.000001 <= it <= 360.0, "has to be from 0.000001 to 360 degrees"
-type DiameterArguments = List<LengthArgument> where it.size >= 2, "needs at least two stones"
+type ArcArgument = SizeArgument
+  where it is not :typed(arc) or 0.000001 <= arc <= 360.0, "has to be from 0.000001 to 360 degrees"
 
 // A length is read to the nearest millionth of a millimeter, give or take a float's rounding.
 spec fn is_nearest(length: Mm, given: F64) -> Bool {
@@ -67,20 +72,29 @@ fn Options.typed_request(self) -> Request {
   claim every i, diameter in result.diameters { is_nearest(diameter, @diameters[i]) }
   claim is_nearest(result.min_metal, @min_metal)
   claim if @radius is :typed(radius) { is_nearest(result.radius, radius) }
-  claim Degrees.from_float(@arc, :half_even) is some(arc) and result.arc == arc
+  claim match @arc {
+    :typed(given) => Degrees.from_float(given, :half_even) is some(arc) and result.arc == arc
+    :fit => result.arc == 360
+  }
 
   Request {
     diameters: @diameters.map(diameter => nearest_mm(diameter)),
     radius: nearest_mm(@radius.typed_or(1e6)),
-    arc: Degrees.from_float(@arc, :half_even) else panic("an arc is at most 360°"),
+    arc: Degrees.from_float(@arc.typed_or(360.0), :half_even) else panic("an arc is at most 360°"),
     min_metal: nearest_mm(@min_metal),
   }
 }
 
-// Returns the request with any `fit` filled in, or none if no radius fits.
+// Returns the request with any `fit` filled in, or none if no radius fits. If no arc does, it's the
+// full circle.
 fn Options.request(self) -> Request? {
   typed = @typed_request()
-  if @radius is :fit { fit.with_radius(typed, try fit.smallest_radius(typed)) } else { typed }
+  if @radius is :fit {
+    return fit.with_radius(typed, try fit.smallest_radius(typed))
+  }
+
+  if @arc is :fit and fit.shortest_arc(typed) is some(arc) { return fit.with_arc(typed, arc) }
+  typed
 }
 
 const no_radius_line: LogLine = "ring-spacer: refused: no radius fits these stones over this arc"

@@ -164,6 +164,75 @@ test "says when no radius fits" with scenarios {
   })
 }
 
+test "fits the arc" with scenarios {
+  stdout = """
+    7 stones over 107.3° (first center to last), at a radius of 9.500 mm
+    Gap: 0.202 mm (minimum 0.200 mm)
+
+    Stone  Diameter    Angle   Along  To next
+        1     2.000    0.000   0.000    2.452
+        2     2.500   14.832   2.459    2.952
+        3     3.000   32.711   5.424    3.452
+        4     3.500   53.650   8.896    3.452
+        5     3.000   74.589  12.367    2.952
+        6     2.500   92.468  15.332    2.452
+        7     2.000  107.300  17.791        -
+
+    Angles are in degrees, and lengths in mm.
+    Along: around the circle of centers, from the center of stone 1.
+    To next: straight from center to center.
+
+    """
+  stones = "2 2.5 3 3.5 3 2.5 2"
+  with_tool(() => {
+    expect run_command("--radius 9.5 --arc fit --min-metal 0.2 {stones}")
+      == CommandResult { stdout }
+    expect run_command("-r 9.5 -a 107.3 -m 0.2 {stones}") == CommandResult { stdout }
+  })
+}
+
+test "fits an arc that leaves exactly the minimum" with scenarios {
+  stdout = """
+    2 stones over 60° (first center to last), at a radius of 10.000 mm
+    Gap: 0.200 mm (minimum 0.200 mm)
+
+    Stone  Diameter   Angle   Along  To next
+        1     9.800   0.000   0.000   10.000
+        2     9.800  60.000  10.472        -
+
+    Angles are in degrees, and lengths in mm.
+    Along: around the circle of centers, from the center of stone 1.
+    To next: straight from center to center.
+
+    """
+  with_tool(() => {
+    expect run_command("-r 10 -a fit -m 0.2 9.8 9.8") == CommandResult { stdout }
+  })
+}
+
+test "if no arc fits, the answer is the full circle's" with scenarios {
+  with_tool(() => {
+    refusal = run_command("-r 9.5 -a fit -m 0.2 {eternity_ring}")
+    expect refusal.exit_code == 1 and refusal == run_command("-r 9.5 -m 0.2 {eternity_ring}")
+
+    // Only an arc of 308.571° would take these, which isn't a multiple of 0.1°.
+    heptagon = "-r 10 -m 0.2{" 8.477674".repeat(7)}"
+    circle = run_command("-a fit {heptagon}")
+    expect circle.exit_code == 0 and circle == run_command(heptagon)
+  })
+}
+
+test "only one value can be fit, and only the radius or the arc" with scenarios {
+  not_a_number = "has to be a number, such as 0.5 or 1e-8"
+  with_tool(() => {
+    expect run_command("-r fit -a fit -m 0.2 2 2")
+      == rejected("only one of --radius and --arc can be fit")
+    expect run_command("-r 9 -m fit 2 2") == rejected("--min-metal {not_a_number}")
+    expect run_command("-r 9 -m 0.2 2 fit") == rejected("DIAMETER {not_a_number}")
+    expect run_command("-r 9 -a Fit -m 0.2 2 2") == rejected("--arc {not_a_number}")
+  })
+}
+
 test "a wrong command line is rejected" with scenarios {
   length_range = "has to be from 0.000001 to 1000000 mm"
   with_tool(() => {
