@@ -55,3 +55,26 @@ pub fn shortest_arc(request: Request) -> Arc? {
   arc = Arc.units(too_short + 1)
   if arc <= max_arc and layout.accepts(with_arc(request, arc)) { arc } else { none }
 }
+
+// Returns the accepted arc that's nearest to the request's own, which was refused.
+fn nearest_arc(request: Request) -> Arc? {
+  shortest = try shortest_arc(request)
+  own = Arc.from_decimal(Degrees(request.arc), :floor) else panic("an arc is at most 360°")
+  if own < shortest { return shortest }
+
+  longer = (own - shortest).units.partition_point(extra => {
+    layout.accepts(with_arc(request, shortest + Arc.units(extra + 1)))
+  })
+
+  shortest + Arc.units(longer)
+}
+
+// Ways out of a refusal. Each changes one size, and keeps the rest of the request.
+pub data Offers { arc: Arc?, radius: Radius? }
+
+pub fn offers(refused: Request) -> Offers {
+  Offers {
+    arc: if refused.is_full_circle() { none } else { nearest_arc(refused) },
+    radius: smallest_radius(refused),
+  }
+}

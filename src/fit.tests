@@ -59,3 +59,13 @@ test "arcs run from 0.1° to 359.9°" {
   // At 359.8° the stones overlap by 0.000008 mm, and at 359.9° the gap is 0.00002 mm.
   expect arc_for([0.05, 199.94994, 0.05], 50, 0.000016) == 359.9
 }
+
+test "the offered arc is the nearest, even to one that's between two steps" {
+  // These are accepted from 60° to 180°.
+  pair = Request { diameters: [9.8, 9.8], radius: 10, arc: 90, min_metal: 0.2 }
+  expect offers(Request { ..pair, arc: each(0.000001, 59.9, 59.999) }).arc == 60
+  expect offers(Request { ..pair, arc: each(180.001, 180.1, 359.999999) }).arc == 180
+
+  hexagon = Request { ..pair, diameters: List.filled(6, 9.8), arc: each(299.99, 300.01) }
+  expect offers(hexagon).arc == 300
+}

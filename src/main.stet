@@ -106,6 +106,15 @@ fn refusal_line(request: Request, refusal: layout.Refusal) -> LogLine {
   "ring-spacer: refused: {system.unquoted_line(report.describe_refusal(request, refusal))}"
 }
 
+fn refuse(request: Request, refusal: layout.Refusal) -> u8 {
+  code = io.report(1, refusal_line(request, refusal))
+  for offer in report.describe_offers(fit.offers(request)) {
+    Log.line("ring-spacer: {system.unquoted_line(offer)}")
+  }
+
+  code
+}
+
 fn main() -> u8 {
   // A refused layout is never printed.
   claim before io.write_stdout(_) { layout.plan returned _ }
@@ -136,7 +145,7 @@ fn main() -> u8 {
 
   options = cli.read<Options>("ring-spacer") catch e { return cli.report(e) }
   wanted = options.request() else return io.report(1, no_radius_line)
-  planned = layout.plan(wanted) catch refusal { return io.report(1, refusal_line(wanted, refusal)) }
+  planned = layout.plan(wanted) catch refusal { return refuse(wanted, refusal) }
 
   io.write_stdout(report.describe_layout(wanted, planned)) catch e {
     return io.report(3, "ring-spacer: output was lost: {e}")

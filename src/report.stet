@@ -1,6 +1,7 @@
 // Words a layout or a refusal. Nothing is rounded here, so the numbers that are printed are the
 // ones that were checked.
 import unicode
+import ./fit { Offers }
 import ./layout { Layout, Refusal, Shortfall }
 import ./request { Mm, Request }
 
@@ -171,5 +172,15 @@ pub fn describe_refusal(request: Request, refusal: Refusal) -> Text {
       "these stones can't fill the arc with equal gaps unless two neighbors are more than 180° "
         + "apart, so add a stone or shorten the arc"
     }
+  }
+}
+
+// Returns a line for each offer.
+pub fn describe_offers(offers: Offers) -> List<Text> {
+  match (offers.arc, offers.radius) {
+    (some(arc), some(radius)) => ["try --arc {arc}", "or try --radius {radius}"]
+    (some(arc), none) => ["try --arc {arc}"]
+    (none, some(radius)) => ["try --radius {radius}"]
+    (none, none) => []
   }
 }
