@@ -1,7 +1,8 @@
 // Finds the sizes that get a layout, by bisection.
 //
 // Over a fixed arc, a larger circle widens every wall, and narrows the angle between the neighbors
-// that are furthest apart. So the accepted radii run from some radius all the way up.
+// that are furthest apart. So the accepted radii run from some radius all the way up, apart from
+// rounding, which can leave holes just above the first one on a circle that's many meters across.
 //
 // On a fixed circle, a longer arc widens the angle between any two stones. That thickens their wall
 // until they're opposite each other, and thins it from there on. So the accepted arcs are one run,
@@ -9,6 +10,7 @@
 import ./layout
 import ./request { Degrees, Mm, Request }
 import ./solver
+import ./walls
 
 // A size is found in steps of its last place, so it prints just as it was judged.
 pub type Radius = Decimal(2)
@@ -25,13 +27,37 @@ pub fn with_arc(request: Request, arc: Arc) -> Request {
   Request { ..request, arc: Degrees.units(arc.units * 100_000_000_000) }
 }
 
+// Only for a request that was refused for a thin wall.
+fn solved(request: Request) -> solver.Solution {
+  solver.solve(request) catch _ { panic("a wall is only measured once the gap is solved") }
+}
+
+// Returns true if the request is refused by more than rounding, so that any smaller radius is too.
+fn is_too_small(request: Request) -> Bool {
+  match layout.refusal(request) {
+    none => false
+    some(:thin_gap(_) | :crowded(_)) => true
+    some(:sparse) => solver.is_plainly_sparse(request)
+    some(:thin_wall(stone, other, _)) => {
+      stones = layout.solved_stones(request, solved(request))
+      walls.is_plainly_thin(request, stones[stone], stones[other])
+    }
+  }
+}
+
 // Ignores the request's own radius.
 pub fn smallest_radius(request: Request) -> Radius? {
-  refused = max_radius.units.partition_point(below => {
-    not layout.accepts(with_radius(request, Radius.units(below + 1)))
+  too_small = max_radius.units.partition_point(below => {
+    is_too_small(with_radius(request, Radius.units(below + 1)))
   })
 
-  if refused < max_radius.units { Radius.units(refused + 1) } else { none }
+  // For a ring of any real size, the first of these is accepted.
+  for step in too_small + 1..=max_radius.units {
+    radius = Radius.units(step)
+    if layout.accepts(with_radius(request, radius)) { return radius }
+  }
+
+  none
 }
 
 // Returns true if the request is refused for something that a shorter arc would only make worse.
@@ -40,8 +66,8 @@ fn is_too_short(request: Request) -> Bool {
     none | some(:sparse) => false
     some(:thin_gap(_) | :crowded(_)) => true
     some(:thin_wall(stone, other, _)) => {
-      solution = solver.solve(request) catch _ { panic("a wall is only measured once it's solved") }
-      solution.angles[other] - solution.angles[stone] < 180.0
+      angles = solved(request).angles
+      angles[other] - angles[stone] < 180.0
     }
   }
 }

@@ -69,3 +69,17 @@ test "the offered arc is the nearest, even to one that's between two steps" {
   hexagon = Request { ..pair, diameters: List.filled(6, 9.8), arc: each(299.99, 300.01) }
   expect offers(hexagon).arc == 300
 }
+
+test "the smallest radius is found where rounding refuses a wall at some larger ones" {
+  diameters: Diameters = [0.0352, 0.0321, 0.0399, 0.0215, 0.0092, 0.0052]
+  request = Request { diameters, radius: 452_103.36, arc: 0.000015575, min_metal: 0 }
+  expect layout.refusal(request) is some(:thin_wall(_, _, _))
+  expect smallest_radius(request) == 452_103.32
+}
+
+test "the smallest radius is found where rounding puts some larger ones past 180°" {
+  diameters: Diameters = [0.127, 212_060.78, 0.127039]
+  request = Request { diameters, radius: 187_695.39, arc: 359.998832, min_metal: 0 }
+  expect layout.refusal(request) == :sparse
+  expect smallest_radius(request) == 187_695.27
+}

@@ -70,7 +70,7 @@ fn rounded_angles(solution: solver.Solution, places: Int) -> List<Degrees> {
 }
 
 // The stones where the solver put them, before any mark is rounded for printing.
-fn solved_stones(request: Request, solution: solver.Solution) -> List<walls.Stone> {
+pub fn solved_stones(request: Request, solution: solver.Solution) -> List<walls.Stone> {
   walls.set_by_angle(request, rounded_angles(solution, max_angle_places))
 }
 

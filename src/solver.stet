@@ -30,6 +30,19 @@ fn reach(pair_width: Mm) -> F64 {
   F64(pair_width) / 2.0
 }
 
+// How much rounding can change a chord between one circle and another, as a share of the radius.
+const chord_noise = 1e-15
+
+// Returns true if the stones stop short of the arc's end by more than rounding could account for.
+// That matters for a second chord of nearly 180°, whose last digit moves its angle a long way.
+pub fn is_plainly_sparse(request: Request) -> Bool {
+  radius = F64(request.radius)
+  widths = List.filled_by(request.gap_count(), gap => request.pair_width(gap))
+  widest = widths.max() else panic("a request has a gap")
+  deficits = widths.map(width => max(reach(widest) - reach(width) - radius * chord_noise, 0.0))
+  steps(radius, 2.0 * radius, deficits).sum() < F64(request.arc) - angle_noise
+}
+
 // Narrows `from..to` down to the longest chord that fills the arc, until no float is left between.
 fn bisect(radius: F64, arc: F64, deficits: [F64], from: F64, to: F64) -> (F64, F64) {
   proved require -3e6 <= from <= to <= 3e6

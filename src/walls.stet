@@ -77,6 +77,16 @@ fn is_thinner(stone: Stone, other: Stone, metal: Mm) -> Bool {
   metal_between(stone, other) < metal
 }
 
+// How much rounding can change a wall between one circle and another, as a share of the radius.
+// Most of it comes from the angles' twelve places.
+const wall_noise = 5e-14
+
+// Returns true if the wall is under the minimum by more than rounding could account for. A wall
+// is compared to the nearest Mm, so it may be half of one short.
+pub fn is_plainly_thin(request: Request, stone: Stone, other: Stone) -> Bool {
+  clearance(stone, other) + F64(request.radius) * wall_noise < F64(request.min_metal) - 0.0000005
+}
+
 pub fn metal_across(chord: F64, seat: Seat, other: Seat) -> Mm {
   nearest_mm(chord - F64(seat.diameter) / 2.0 - F64(other.diameter) / 2.0)
 }
