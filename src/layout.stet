@@ -207,7 +207,14 @@ pub fn refusal(request: Request) -> Refusal? {
   none
 }
 
-pub fn accepts(request: Request) -> Bool { refusal(request) is none }
+// This is quicker than `refusal`, since it stops at the first wall that's too thin.
+pub fn accepts(request: Request) -> Bool {
+  claim result == (refusal(request) is none)
+
+  solution = solver.solve(request) catch _ { return false }
+  solution.gap >= request.min_metal
+    and walls.all_leave(solved_stones(request, solution), request.min_metal)
+}
 
 // Stone i's gap is measured to the next stone, and the last stone's to the first in a full circle.
 spec fn has_equal_gaps(request: Request, layout: Layout) -> Bool {

@@ -228,9 +228,9 @@ test "on an open arc, the minimum can be raised right up to the thinnest wall" (
 
 test "a request is judged the same without its marks" (request: Request) {
   _ = plan(request) catch reason {
-    expect refusal(request) == reason
+    expect refusal(request) == reason and not accepts(request)
     return
   }
 
-  expect accepts(request)
+  expect refusal(request) is none and accepts(request)
 }
