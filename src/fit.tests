@@ -83,3 +83,61 @@ test "the smallest radius is found where rounding puts some larger ones past 180
   expect layout.refusal(request) == :sparse
   expect smallest_radius(request) == 187_695.27
 }
+
+fn gets_layout(request: Request) -> Bool {
+  _ = layout.plan(request) catch _ { return false }
+  true
+}
+
+// A few stones of very different sizes on a small circle meet every kind of refusal.
+type Tenths = Int where 1 <= it <= 80
+type Stones = List<Tenths> where 2 <= it.size <= 6
+type SmallRadius = Int where 2 <= it <= 9
+type Hundredths = Int where 1 <= it <= 36_000
+type MetalTenths = Int where 0 <= it <= 5
+data SmallRing { stones: Stones, radius: SmallRadius, arc: Hundredths, min_metal: MetalTenths }
+
+fn SmallRing.request(self) -> Request {
+  Request {
+    diameters: @stones.map(tenths => Mm.units(tenths * 100_000)),
+    radius: Mm(@radius),
+    arc: Degrees.units(@arc * 10_000_000_000),
+    min_metal: Mm.units(@min_metal * 100_000),
+  }
+}
+
+test "the arcs that are found are those that trying every arc gives" (ring: SmallRing) {
+  request = ring.request()
+  arcs = List.filled_by(3599, step => Arc.units(step + 1))
+  accepted = arcs.filter(arc => layout.accepts(with_arc(request, arc)))
+  expect shortest_arc(request) == accepted.first()
+
+  if request.is_full_circle() or gets_layout(request) { return }
+  expect offers(request).arc == accepted.min_by(arc => (arc.units * 10 - ring.arc).abs())
+}
+
+test "the radius that's found is the one that trying every radius gives" (ring: SmallRing) {
+  request = Request { ..ring.request(), arc: each(ring.request().arc, 360) }
+  radii = List.filled_by(2000, step => Radius.units(step + 1))
+  found = smallest_radius(request)
+  match radii.first_where(radius => layout.accepts(with_radius(request, radius))) {
+    some(radius) => expect found == radius
+    none => expect found is not some(radius) or radius > 20
+  }
+}
+
+// Generated requests reach the ends of every range, far from any real ring.
+test "a size that's found gets a layout, and one step less doesn't" (request: Request) {
+  if shortest_arc(request) is some(arc) {
+    expect gets_layout(with_arc(request, arc))
+    expect arc == 0.1 or not gets_layout(with_arc(request, arc - 0.1))
+  }
+
+  match smallest_radius(request) {
+    some(radius) => {
+      expect gets_layout(with_radius(request, radius))
+      expect radius == 0.01 or not gets_layout(with_radius(request, radius - 0.01))
+    }
+    none => expect not gets_layout(Request { ..request, radius: 1_000_000 })
+  }
+}

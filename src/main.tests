@@ -301,3 +301,22 @@ test "a wrong command line is rejected" with scenarios {
       == rejected("--arc: has to be from 0.000001 to 360 degrees")
   })
 }
+
+fn typed_back(radius: fit.Radius, arc: fit.Arc) -> Request {
+  words: List<Str> = ["-r", "{radius}", "-a", "{arc}", "-m", "0", "1", "1"]
+  cli.parse<Options>("ring-spacer", words).typed_request()
+}
+
+type RadiusSteps = Int where 1 <= it <= 100_000_000
+
+test "every arc that can be offered reads back as itself" {
+  for step in 1..=3599 {
+    arc = fit.Arc.units(step)
+    expect typed_back(1, arc) == fit.with_arc(typed_back(1, 1), arc)
+  }
+}
+
+test "a radius that can be offered reads back as itself" (step: RadiusSteps) {
+  radius = fit.Radius.units(step)
+  expect typed_back(radius, 1) == fit.with_radius(typed_back(1, 1), radius)
+}
