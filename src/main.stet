@@ -10,10 +10,13 @@ import ./report
 import ./request { Degrees, Mm, Request, nearest_mm }
 
 // Spaces round stones around a ring with equal gaps, and prints where to drill each seat.
+// Either --radius or --arc can be fit, to find it in steps of 0.01 mm or 0.1 degrees.
+// If no arc fits, the stones go around a full circle.
+// A refusal offers the nearest arc and the smallest radius that would be accepted.
 data Options {
   // the stones' diameters in mm, in order
   diameters: DiameterArguments,
-  // radius of the circle that the stones' centers lie on, or fit for the smallest that takes them
+  // radius of the circle that the stones' centers lie on, or fit for the smallest
   radius: RadiusArgument,
   // from the first center to the last, 360 for a full circle, or fit for the shortest
   arc: ArcArgument = :typed(360.0),

@@ -30,6 +30,9 @@ expect_text err 'min-metal is needed'
 
 expect_exit 0 "$PROGRAM" --help
 expect_text out usage
+expect_text out 'or fit for the smallest'
+expect_text out 'or fit for the shortest'
+expect_text out 'A refusal offers'
 
 if [ -w /dev/full ]; then
   expect_exit 3 sh -c '"$PROGRAM" --radius 10 --min-metal 0.2 3 3 > /dev/full'
