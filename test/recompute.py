@@ -8,6 +8,7 @@ import math
 import os
 import random
 import re
+import resource
 import subprocess
 from collections import Counter
 
@@ -25,6 +26,9 @@ class Ring:
     def arguments(self):
         options = ["--radius", self.radius, "--arc", self.arc, "--min-metal", self.min_metal]
         return [str(word) for word in options + self.diameters]
+
+    def resized(self, radius=None, arc=None):
+        return Ring(self.diameters, radius or self.radius, arc or self.arc, self.min_metal)
 
     def reach(self, i, j):
         return (self.diameters[i] + self.diameters[j]) / 2
@@ -65,6 +69,13 @@ class Ring:
         count = len(self.diameters)
         pairs = itertools.combinations(range(count), 2) if count <= 200 else self.neighbors
         return min(self.metal(radians, i, j) for i, j in pairs)
+
+    def plainly_fits(self):
+        """Returns True if the ring is owed a layout, with a little to spare."""
+        enough = self.min_metal + RESOLUTION
+        if not self.has_room_for(enough) or self.has_room_for(self.largest_gap() - 1e-9):
+            return False
+        return self.thinnest_wall(self.walk(self.solve(enough))) >= enough
 
 
 def check_layout(ring, output):
@@ -126,9 +137,13 @@ def check_refusal(ring, message):
     return "thin wall"
 
 
+def run_program(ring):
+    return subprocess.run([os.environ["PROGRAM"], *ring.arguments()], capture_output=True,
+                          encoding="utf-8")
+
+
 def check(ring):
-    run = subprocess.run([os.environ["PROGRAM"], *ring.arguments()], capture_output=True,
-                         encoding="utf-8")
+    run = run_program(ring)
     try:
         if run.returncode == 0:
             check_layout(ring, run.stdout)
@@ -169,6 +184,78 @@ def check_at_the_limit(ring):
     return check(ring)
 
 
+def answer(ring):
+    run = run_program(ring)
+    return run.returncode, run.stdout, run.stderr
+
+
+def check_fitted_radius(ring):
+    """Returns the radius that's found, as it's offered, or None."""
+    fitted = answer(ring.resized(radius="fit"))
+    if fitted[0] != 0:
+        refusal = "ring-spacer: refused: no radius fits these stones over this arc\n"
+        assert fitted == (1, "", refusal), ring.arguments()
+        assert not any(ring.resized(radius=10 ** power).plainly_fits() for power in range(-2, 7))
+        return None
+
+    step = round(float(re.search(r"radius of (\S+)", fitted[1])[1]) * 100)
+    typed = ring.resized(radius=step / 100)
+    assert answer(typed) == fitted and check(typed) == "layout", ring.arguments()
+    assert step == 1 or check(ring.resized(radius=(step - 1) / 100)) != "layout", ring.arguments()
+    smaller = (ring.resized(radius=below / 100) for below in range(1, step, step // 50 + 1))
+    assert not any(other.plainly_fits() for other in smaller), ring.arguments()
+    return f"{step / 100:.2f}"
+
+
+def check_fitted_arc(ring, fitting_steps):
+    fitted = answer(ring.resized(arc="fit"))
+    heading = re.search(r"stones over (\S+)°", fitted[1])
+    if not heading:
+        assert fitted == answer(ring.resized(arc=360)) and not fitting_steps, ring.arguments()
+        return
+
+    step = round(float(heading[1]) * 10)
+    typed = ring.resized(arc=step / 10)
+    assert answer(typed) == fitted and check(typed) == "layout", ring.arguments()
+    assert step == 1 or check(ring.resized(arc=(step - 1) / 10)) != "layout", ring.arguments()
+    assert all(step <= other for other in fitting_steps), ring.arguments()
+
+
+def check_sizes(ring):
+    """Checks both fits, and any offers. Returns which way an offered arc goes."""
+    fitting_steps = [step for step in range(1, 3600, 23)
+                     if ring.resized(arc=step / 10).plainly_fits()]
+    check_fitted_arc(ring, fitting_steps)
+    radius = check_fitted_radius(ring)
+    code, _, message = answer(ring)
+    if code == 0:
+        return "layout"
+
+    arc = re.search(r"--arc (\d+\.\d)\n", message)
+    offers = [f"--arc {arc[1]}"] if arc else []
+    offers += [f"--radius {radius}"] if radius else []
+    lines = [f"ring-spacer: {words} {offer}" for words, offer in zip(["try", "or try"], offers)]
+    assert message.splitlines()[1:] == lines, ring.arguments()
+    if not arc:
+        assert ring.arc == 360 or not fitting_steps, ring.arguments()
+        return "no arc"
+
+    step, own = round(float(arc[1]) * 10), ring.arc * 10
+    nearer = step + (1 if step < own else -1)
+    assert ring.arc != 360 and check(ring.resized(arc=step / 10)) == "layout", ring.arguments()
+    assert nearer == 0 or check(ring.resized(arc=nearer / 10)) != "layout", ring.arguments()
+    assert all(abs(step - own) <= abs(other - own) for other in fitting_steps), ring.arguments()
+    return "shorter" if step < own else "longer"
+
+
+def seconds_for(ring, code):
+    """Returns the processor time of one run, which a busy machine doesn't add to."""
+    before = resource.getrusage(resource.RUSAGE_CHILDREN)
+    assert run_program(ring).returncode == code
+    after = resource.getrusage(resource.RUSAGE_CHILDREN)
+    return after.ru_utime + after.ru_stime - before.ru_utime - before.ru_stime
+
+
 rng = random.Random(1)
 kinds = Counter(check(random_ring(rng)) for _ in range(1500))
 assert len(kinds) == 5 and min(kinds.values()) >= 10, kinds
@@ -176,7 +263,15 @@ assert len(kinds) == 5 and min(kinds.values()) >= 10, kinds
 limits = Counter(check_at_the_limit(random_ring(rng)) for _ in range(2500))
 assert set(limits) == {None, "thin gap", "thin wall"} and min(limits.values()) >= 100, limits
 
+sizes = Counter(check_sizes(random_ring(rng)) for _ in range(500))
+assert len(sizes) == 4 and min(sizes.values()) >= 10, sizes
+
 many_stones = [1 + i % 7 / 2 for i in range(10_000)]
 assert check(Ring(many_stones, 5000, 360, 0.2)) == "layout"
 assert check(Ring(many_stones, 1_000_000, 359, 0.2)) == "layout"
-print(dict(kinds), dict(limits))
+
+for radius, arc, code in [("fit", 360, 0), ("fit", 359.9, 0), ("fit", 0.2, 0), (500, "fit", 0),
+                          (400, "fit", 1), (500, 300, 1), (500, 359.9, 1)]:
+    assert seconds_for(Ring(many_stones[:1000], radius, arc, 0.2), code) < 2, (radius, arc)
+
+print(dict(kinds), dict(limits), dict(sizes))
