@@ -27,6 +27,20 @@ pub fn with_arc(request: Request, arc: Arc) -> Request {
   Request { ..request, arc: Degrees.units(arc.units * 100_000_000_000) }
 }
 
+spec fn is_accepted(request: Request) -> Bool {
+  layout.accepts(request) returns _ and layout.accepts(request)
+}
+
+// Steps count hundredths of a millimeter, and tenths of a degree. One that's out of range isn't
+// accepted.
+pub spec fn accepts_radius(request: Request, step: Int) -> Bool {
+  1 <= step <= 100_000_000 and is_accepted(with_radius(request, Radius.units(step)))
+}
+
+pub spec fn accepts_arc(request: Request, step: Int) -> Bool {
+  1 <= step <= 3599 and is_accepted(with_arc(request, Arc.units(step)))
+}
+
 // Only for a request that was refused for a thin wall.
 fn solved(request: Request) -> solver.Solution {
   solver.solve(request) catch _ { panic("a wall is only measured once the gap is solved") }
@@ -34,6 +48,8 @@ fn solved(request: Request) -> solver.Solution {
 
 // Returns true if the request is refused by more than rounding, so that any smaller radius is too.
 fn is_too_small(request: Request) -> Bool {
+  claim if result { not is_accepted(request) }
+
   match layout.refusal(request) {
     none => false
     some(:thin_gap(_) | :crowded(_)) => true
@@ -45,8 +61,30 @@ fn is_too_small(request: Request) -> Bool {
   }
 }
 
+// The geometry that the search relies on. It takes trigonometry, so it's only tested.
+spec fn radii_are_in_order(request: Request) -> Bool {
+  every step in 1..=100_000_000 {
+    if is_too_small(with_radius(request, Radius.units(step))) {
+      every smaller in 1..step { not accepts_radius(request, smaller) }
+    }
+  }
+}
+
 // Ignores the request's own radius.
 pub fn smallest_radius(request: Request) -> Radius? {
+  claim match result {
+    some(radius) =>
+      accepts_radius(request, radius.units) and not accepts_radius(request, radius.units - 1)
+    none => not accepts_radius(request, 100_000_000)
+  }
+
+  // No accepted radius is missed.
+  claim if radii_are_in_order(request) {
+    every step: Int {
+      if accepts_radius(request, step) { result is some(radius) and radius.units <= step }
+    }
+  }
+
   too_small = max_radius.units.partition_point(below => {
     is_too_small(with_radius(request, Radius.units(below + 1)))
   })
@@ -62,6 +100,8 @@ pub fn smallest_radius(request: Request) -> Radius? {
 
 // Returns true if the request is refused for something that a shorter arc would only make worse.
 fn is_too_short(request: Request) -> Bool {
+  claim if result { not is_accepted(request) }
+
   match layout.refusal(request) {
     none | some(:sparse) => false
     some(:thin_gap(_) | :crowded(_)) => true
@@ -72,18 +112,65 @@ fn is_too_short(request: Request) -> Bool {
   }
 }
 
+// This is only tested too. An arc that's refused, and isn't too short, is too long.
+spec fn arcs_are_in_order(request: Request) -> Bool {
+  every step in 1..=3599 {
+    if is_too_short(with_arc(request, Arc.units(step))) {
+      every shorter in 1..step { not accepts_arc(request, shorter) }
+    } else {
+      accepts_arc(request, step) or every longer in step..=3599 { not accepts_arc(request, longer) }
+    }
+  }
+}
+
 // Ignores the request's own arc.
 pub fn shortest_arc(request: Request) -> Arc? {
-  too_short = max_arc.units.partition_point(below => {
-    is_too_short(with_arc(request, Arc.units(below + 1)))
-  })
+  claim if result is some(arc) {
+    accepts_arc(request, arc.units) and not accepts_arc(request, arc.units - 1)
+  }
 
-  arc = Arc.units(too_short + 1)
+  // No accepted arc is missed.
+  claim if arcs_are_in_order(request) {
+    every step: Int {
+      if accepts_arc(request, step) { result is some(arc) and arc.units <= step }
+    }
+  }
+
+  // Each bound starts one step out of range.
+  var too_short = 0, long_enough = max_arc.units + 1
+  while too_short + 1 < long_enough {
+    invariant 0 <= too_short < long_enough <= 3600
+    invariant not accepts_arc(request, too_short)
+    invariant too_short == 0 or is_too_short(with_arc(request, Arc.units(too_short)))
+    invariant long_enough == 3600 or not is_too_short(with_arc(request, Arc.units(long_enough)))
+
+    step = (too_short + long_enough) / 2
+    if is_too_short(with_arc(request, Arc.units(step))) {
+      too_short = step
+    } else {
+      long_enough = step
+    }
+  }
+
+  arc = Arc.units(long_enough)
   if arc <= max_arc and layout.accepts(with_arc(request, arc)) { arc } else { none }
+}
+
+// The arc is accepted, and the next step toward the request's own is refused, or else passes it.
+spec fn is_tightest_offer(request: Request, arc: Arc) -> Bool {
+  beyond = arc.units * 100_000_000_000 - request.arc.units
+  accepts_arc(request, arc.units)
+    and (beyond <= 0 or not accepts_arc(request, arc.units - 1))
+    and (beyond > -100_000_000_000 or not accepts_arc(request, arc.units + 1))
 }
 
 // Returns the accepted arc that's nearest to the request's own, which was refused.
 fn nearest_arc(request: Request) -> Arc? {
+  require not request.is_full_circle()
+
+  claim (result is none) == (shortest_arc(request) is none)
+  claim if result is some(arc) { is_tightest_offer(request, arc) }
+
   shortest = try shortest_arc(request)
   own = Arc.from_decimal(Degrees(request.arc), :floor) else panic("an arc is at most 360°")
   if own < shortest { return shortest }
@@ -99,6 +186,12 @@ fn nearest_arc(request: Request) -> Arc? {
 pub data Offers { arc: Arc?, radius: Radius? }
 
 pub fn offers(refused: Request) -> Offers {
+  claim result.radius == smallest_radius(refused)
+  claim match result.arc {
+    some(arc) => refused.arc != 360 and is_tightest_offer(refused, arc)
+    none => refused.arc == 360 or shortest_arc(refused) is none
+  }
+
   Offers {
     arc: if refused.is_full_circle() { none } else { nearest_arc(refused) },
     radius: smallest_radius(refused),

@@ -203,14 +203,14 @@ fn accepted_solution(request: Request) -> solver.Solution {
 
 // Returns none if the request gets a layout.
 pub fn refusal(request: Request) -> Refusal? {
+  claim if accepts(request) returns is_accepted { is_accepted == (result is none) }
+
   _ = accepted_solution(request) catch reason { return reason }
   none
 }
 
 // This is quicker than `refusal`, since it stops at the first wall that's too thin.
 pub fn accepts(request: Request) -> Bool {
-  claim result == (refusal(request) is none)
-
   solution = solver.solve(request) catch _ { return false }
   solution.gap >= request.min_metal
     and walls.all_leave(solved_stones(request, solution), request.min_metal)
@@ -228,7 +228,7 @@ spec fn has_equal_gaps(request: Request, layout: Layout) -> Bool {
 }
 
 pub fn plan(request: Request) -> Layout {
-  claim succeeds == accepts(request)
+  claim if accepts(request) returns is_accepted { succeeds == is_accepted }
 
   // Each stone gets one seat, in order.
   claim if succeeds {

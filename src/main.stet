@@ -48,10 +48,6 @@ SizeArgument is FromText {
   }
 }
 
-fn SizeArgument.typed_or(self, other: F64) -> F64 {
-  if self is :typed(size) { size } else { other }
-}
-
 // These are floats, so that a number from a calculator can be passed with all its digits.
 type LengthArgument = F64 where 0.000001 <= it <= 1e6, "has to be from 0.000001 to 1000000 mm"
 type ThicknessArgument = F64 where 0.0 <= it <= 1e6, "has to be from 0 to 1000000 mm"
@@ -82,8 +78,11 @@ fn Options.typed_request(self) -> Request {
 
   Request {
     diameters: @diameters.map(diameter => nearest_mm(diameter)),
-    radius: nearest_mm(@radius.typed_or(1e6)),
-    arc: Degrees.from_float(@arc.typed_or(360.0), :half_even) else panic("an arc is at most 360°"),
+    radius: if @radius is :typed(radius) { nearest_mm(radius) } else { 1_000_000 },
+    arc: match @arc {
+      :typed(arc) => Degrees.from_float(arc, :half_even) else panic("an arc is at most 360°")
+      :fit => 360
+    },
     min_metal: nearest_mm(@min_metal),
   }
 }
@@ -91,6 +90,21 @@ fn Options.typed_request(self) -> Request {
 // Returns the request with any `fit` filled in, or none if no radius fits. If no arc does, it's the
 // full circle.
 fn Options.request(self) -> Request? {
+  claim if @radius is :typed(_) and @arc is :typed(_) { result == @typed_request() }
+  claim if @radius is :fit {
+    match fit.smallest_radius(@typed_request()) {
+      some(radius) => result == fit.with_radius(@typed_request(), radius)
+      none => result is none
+    }
+  }
+
+  claim if @arc is :fit {
+    match fit.shortest_arc(@typed_request()) {
+      some(arc) => result == fit.with_arc(@typed_request(), arc)
+      none => result == Request { ..@typed_request(), arc: 360 }
+    }
+  }
+
   typed = @typed_request()
   if @radius is :fit {
     return fit.with_radius(typed, try fit.smallest_radius(typed))
