@@ -61,11 +61,17 @@ fn is_too_small(request: Request) -> Bool {
   }
 }
 
+spec fn rules_out_radius(request: Request, step: Int) -> Bool {
+  opaque
+
+  1 <= step <= 100_000_000 and is_too_small(with_radius(request, Radius.units(step)))
+}
+
 // The geometry that the search relies on. It takes trigonometry, so it's only tested.
 spec fn radii_are_in_order(request: Request) -> Bool {
-  every step in 1..=100_000_000 {
-    if is_too_small(with_radius(request, Radius.units(step))) {
-      every smaller in 1..step { not accepts_radius(request, smaller) }
+  every step: Int {
+    every smaller: Int {
+      if smaller < step and rules_out_radius(request, step) { not accepts_radius(request, smaller) }
     }
   }
 }
@@ -88,6 +94,8 @@ pub fn smallest_radius(request: Request) -> Radius? {
   too_small = max_radius.units.partition_point(below => {
     is_too_small(with_radius(request, Radius.units(below + 1)))
   })
+
+  prove too_small == 0 or rules_out_radius(request, too_small)
 
   // For a ring of any real size, the first of these is accepted.
   for step in too_small + 1..=max_radius.units {
