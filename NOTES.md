@@ -2,6 +2,7 @@
 
 ## Open questions
 - **When `--arc fit` is refused, which radius should it offer?** It answers just as for a full circle, so it offers the full circle's. An open arc can sometimes take the stones on a smaller circle, because its ends need only the minimum between them, and not a whole gap.
+- **May a fit or a refusal take over two seconds, for stones under 0.001 mm on a circle that's many meters across?** Rounding there refuses some radii just above the smallest accepted one, so keeping rule 7 means trying them one by one. A thousand stones of about 0.00002 mm took 36 s, at a radius of 877 m. The alternative is to stay quick, and sometimes miss the smallest radius there.
 
 ## Rules that must always hold
 1. When I work the gaps out again from the printed positions, they agree to within 0.01 mm, including the one that closes a full circle. That goes for Angle, for Along, and, on a circle up to a meter across, for dividers that are walked by To next.

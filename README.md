@@ -29,8 +29,26 @@ If the metal would be too thin between any two stones, including the two ends of
 
     $ tmp/ring-spacer --radius 9.5 --arc 120 --min-metal 0.6 2 2.5 3 3.5 3 2.5 2
     ring-spacer: refused: the gap would be 0.548 mm, which is 0.052 mm short of the 0.600 mm minimum
+    ring-spacer: try --arc 121.9
+    ring-spacer: or try --radius 9.65
 
 It also refuses if two neighbors would have to be more than half the circle apart, as two stones on a 270° arc would.
+
+**A refusal offers a way out.** Each offer changes that one value, and keeps the rest of your command. The arc is the accepted one that's nearest to yours, which can be shorter, as when the two ends collide. The radius is the smallest accepted one. A full circle gets no arc offer, and an offer is left out if no such size is accepted.
+
+**Give `fit` for the arc or the radius** to use the smallest one that's accepted. The output is just what typing that size gives. Only one of them can be `fit`.
+
+    $ tmp/ring-spacer --radius 9.5 --arc fit --min-metal 0.2 2 2.5 3 3.5 3 2.5 2
+    7 stones over 107.3° (first center to last), at a radius of 9.500 mm
+    ...
+    $ tmp/ring-spacer --radius fit --min-metal 0.2 4 3.5 3 2.5 2 2.5 3 3.5
+    8 stones around a full circle, at a radius of 4.200 mm
+    ...
+
+Arcs are found in steps of 0.1°, from 0.1 to 359.9. If none is accepted, you get the full circle's layout or refusal. Radii are found in steps of 0.01 mm, from 0.01 to 1,000,000, for a partial arc or a full circle. If none is accepted, that's all it says:
+
+    $ tmp/ring-spacer --radius fit --arc 270 --min-metal 0.2 2 2
+    ring-spacer: refused: no radius fits these stones over this arc
 
 It exits with 0 for a layout, 1 for a refusal, 2 for a wrong command line and 3 if the layout couldn't be written.
 
@@ -43,7 +61,9 @@ The claims are about runs that finish. That the program doesn't crash is only te
 - The stated gap is within 0.0005 mm of the solver's, and is never less than the minimum.
 - The solver gives up only if the stones overrun the arc or the circle with two of them on one center, or stop short with two of them opposite each other. Otherwise its gap is within 0.00000052 mm of where the stones' angles, added up in floats, reach the end of the arc.
 - A refusal for a thin gap has the solver's gap, and one for a thin wall has the thinnest wall and its two stones, each rounded down by less than 0.001 mm. One for stones that don't fit has the gap at which two of them would share a center or be opposite each other. In all three the shortfall is above zero, and is the minimum less the metal that's reported.
-- The text that's printed is the layout for the numbers on the command line, and is printed once. A refused request prints no layout, and gets its own message and exit code 1.
+- The text that's printed is the layout for the numbers on the command line, with any `fit` replaced by the size that was found, and is printed once. So all that's proved or checked of a typed layout goes for a fitted one. A refused request prints no layout, and gets its own message and exit code 1.
+- A size that's found, for `fit` or for an offer, is accepted, and one step smaller isn't. For an offered arc, the next step toward yours isn't, unless that step passes yours. A full circle gets no arc offer.
+- If no radius is found, then 1,000,000 mm is refused too.
 - The heading's count and lengths, each stone's row, and a refusal's stones, metal and shortfall have the numbers that were worked out, with no digit lost.
 
 **Checked on every run,** with a proof that no layout skips the checks. If one failed, the program would crash and print no marks.
@@ -55,7 +75,9 @@ The claims are about runs that finish. That the program doesn't crash is only te
 
 **Only tested:**
 - The trigonometry. The prover knows nothing about sines, so it isn't proved that a larger gap takes up a larger angle, that the stones are placed rightly from the gap or from the marks, or that a wall is measured rightly. Whether a wall deserves its refusal rests on those.
+- That the search misses no accepted size, and that an offered arc is the nearest. The search skips sizes on the strength of the geometry: it takes the accepted arcs to be one run, and a radius that's plainly too small to rule out every smaller one. Given that, it's proved to find the smallest size, if there is one.
+- That the offers are printed as they were found, and read back as the same sizes.
 - What Stet's libraries do: parsing the command line, reading the arc from a float and writing it in the heading, lining up the table's columns, and escaping a message.
 - The wording around the numbers, and the key below the table.
 
-The tests use figures with known answers and generated rings. test/recompute.py shares no code with the program, and works out 1,500 random rings again from the built program's output. It tries about 1,000 more with the minimum right at their thinnest wall, and just past it.
+The tests use figures with known answers and generated rings. test/recompute.py shares no code with the program, and works out 1,500 random rings again from the built program's output. It tries about 1,000 more with the minimum right at their thinnest wall, and just past it. For 500 more it types each fitted or offered size back in, and it times fits and refusals of 1,000 stones, which take about 0.1 s. On small rings, the searches are compared with trying every arc, and every radius up to 20 mm.
