@@ -1,8 +1,7 @@
 # Notes
 
 ## Open questions
-- **When `--arc fit` is refused, which radius should it offer?** It answers just as for a full circle, so it offers the full circle's. An open arc can sometimes take the stones on a smaller circle, because its ends need only the minimum between them, and not a whole gap.
-- **May a fit or a refusal take over two seconds, for stones under 0.001 mm on a circle that's many meters across?** Rounding there refuses some radii just above the smallest accepted one, so keeping rule 7 means trying them one by one. A thousand stones of about 0.00002 mm took 36 s, at a radius of 877 m. The alternative is to stay quick, and sometimes miss the smallest radius there.
+- **May the distances on a surface have more than three places?** The ticket asks for the nearest 0.001 mm, but that can break rules 1 and 2: a surface inside the circle of centers magnifies each rounding, and walking dividers adds them up. So they get more places for the same reasons as without `--surface`, which are listed below. One of those is stricter than the two rules: dividers have to land within 0.005 mm of each seat.
 
 ## Rules that must always hold
 1. When I work the gaps out again from the printed positions, they agree to within 0.01 mm, including the one that closes a full circle. That goes for Angle, for Along, and, on a circle up to a meter across, for dividers that are walked by To next.
@@ -13,15 +12,18 @@
 6. A size that the program finds or offers is accepted when I type it back in, just as it's printed.
 7. It's the tightest: one step smaller is refused, or for an offered arc, one step nearer to mine. The search never misses an accepted size.
 8. A fitted layout keeps every promise that a typed one does.
+9. The surface never changes the gap, an angle or a fitted size. Rules 1 and 2 go for the stones that I set by drilling along the ring's radius at its marks.
 
 ## Other rules
 - There have to be at least two stones. The minimum metal has no default, and may be 0, which lets stones touch.
 - Lengths are read and compared to the nearest 0.000001 mm, and end at 1,000,000 mm, about where floats stop resolving that.
 - The gap is printed to the nearest 0.001 mm, and gets more places if it would then read as less than the minimum.
-- The distances are printed to the nearest 0.001 mm. If that would take a wall more than 0.001 mm under the minimum, Along or To next gets more places. To next's extra places are rounded down. With three, it can be up to 0.0005 mm wider than the circle, which means the far side.
+- The distances are printed to the nearest 0.001 mm. Along or To next gets more places if that would take a wall more than 0.001 mm under the minimum, put a gap over 0.005 mm from the stated one, or land dividers over 0.005 mm from a seat. All three are measured on the circle of centers, whatever the surface. To next's extra places are rounded down. With three, it can be up to 0.0005 mm wider than the circle, which means the far side.
+- `--surface` is a radius from 1 to 1,000,000 mm, and can't be `fit`. Along and To next are measured on it, from the angles before they're rounded. A surface at the centers' own radius gives the same table as none.
 - Angles have three places, and more if rounding would move a seat by over 0.00025 mm or take a wall below the minimum.
 - A refusal rounds the metal down to 0.001 mm, so its gap can read 0.001 mm less than a layout's.
 - A thin gap is reported first. If the gap is enough, the thinnest other wall is reported, with its two stones. Both are judged before the marks are rounded.
 - If the stones are so crowded that no gap fills the arc, even a negative one, the refusal gives the least that it falls short by.
-- `fit` takes the smallest accepted arc, in steps of 0.1° up to 359.9, or the smallest accepted radius, in steps of 0.01 mm up to 1,000,000. Only one of them can be `fit`. With no arc, the answer is the full circle's. With no radius, it's a refusal that offers nothing.
+- `fit` takes the smallest accepted arc, in steps of 0.1° up to 359.9, or the smallest accepted radius, in steps of 0.01 mm up to 1,000,000. Only one of them can be `fit`. With no arc, the answer is the full circle's, and so is the radius that it offers. With no radius, it's a refusal that offers nothing.
 - Any other refusal offers the accepted arc that's nearest to mine, except for a full circle, and then the smallest accepted radius. Each keeps the rest of my command, and is left out if there's no such size.
+- A fit or a refusal may take over two seconds for stones under 0.001 mm on a circle that's many meters across.
