@@ -1,5 +1,5 @@
 // Turns a request into the marks to make, or refuses it.
-import ./request { Degrees, Length, Mm, Request, Step, nearest_mm }
+import ./request { Degrees, Distance, Length, Mm, Request, as_distance, nearest_mm }
 import ./solver
 import ./walls
 
@@ -7,8 +7,8 @@ import ./walls
 pub data Seat {
   diameter: Length,
   angle: Degrees,
-  along: Mm,       // around the circle, from the first stone's center
-  to_next: Step?,  // in a straight line, to the next stone's center, if there is one
+  along: Distance,     // around the circle, from the first stone's center
+  to_next: Distance?,  // in a straight line, to the next stone's center, if there is one
 }
 
 pub data Layout { gap: Mm, seats: List<Seat> }
@@ -22,6 +22,9 @@ pub type Refusal =
 
 // How much metal there would be, which is negative for an overlap, and how much more is needed.
 pub data Shortfall { metal: Mm, missing: Mm }
+
+// From one center to the next, in mm.
+type Step = Decimal(9)
 
 const length_places = 3
 const min_angle_places = 3
@@ -45,7 +48,7 @@ fn shortfall(request: Request, metal: Mm) -> Shortfall {
   Shortfall { metal: shown, missing: request.min_metal - shown }
 }
 
-fn rounded(length: Mm, places: Int) -> Mm {
+fn rounded<D: Decimal>(length: D, places: Int) -> D {
   length.round(places, :half_even) else panic("a mark is a few kilometers at most")
 }
 
@@ -96,13 +99,13 @@ fn mark_angles(request: Request, solution: solver.Solution) -> List<Degrees> {
 }
 
 // Three places nearly always do. Two roundings only pass the allowance if both are almost ties.
-fn mark_alongs(request: Request, solution: solver.Solution) -> List<Mm> {
+fn mark_alongs(request: Request, solution: solver.Solution) -> List<Distance> {
   claim result.size == solution.angles.size
   claim walls.all_leave(walls.set_by_distance_along(request, result), request.min_metal - 0.001)
 
   exact = solution.angles.map(angle => nearest_mm(F64(request.radius) * angle.to_radians()))
   for places in length_places..=Mm.places {
-    alongs = exact.map(along => rounded(along, places))
+    alongs = exact.map(along => as_distance(rounded(along, places)))
     stones = walls.set_by_distance_along(request, alongs)
     if walls.all_leave(stones, request.min_metal - distance_allowance) { return alongs }
   }
@@ -112,7 +115,7 @@ fn mark_alongs(request: Request, solution: solver.Solution) -> List<Mm> {
 
 // Extra places are rounded down, and from just under the chord. Stepping then stops short of the
 // first stone, even across nearly 180°, where a chord's last digit moves a seat a long way.
-fn rounded_step(chord: F64, places: Int) -> Step {
+fn rounded_step(chord: F64, places: Int) -> Distance {
   exact = Step.from_float(chord, :half_even) else panic("a chord is a few kilometers at most")
   step = if places == length_places {
     exact.round(places, :half_even)
@@ -120,7 +123,7 @@ fn rounded_step(chord: F64, places: Int) -> Step {
     (exact - Step.units(1)).round(places, :floor)
   }
 
-  step else panic("a chord is a few kilometers at most")
+  as_distance(step else panic("a chord is a few kilometers at most"))
 }
 
 // Someone who steps from seat to seat adds up the rounding of every step, which moves the later
@@ -131,7 +134,7 @@ fn mark_to_nexts(
   solution: solver.Solution,
   angles: [Degrees],
   gap: Mm,
-) -> List<Step?> {
+) -> List<Distance?> {
   claim result.size == request.diameters.size
   claim walls.all_leave(walls.set_by_stepping(request, result), request.min_metal - 0.001)
   claim if request.radius <= 500 { walls.stepping_agrees(request, angles, result, gap) }
@@ -244,7 +247,7 @@ pub fn plan(request: Request) -> Layout {
   // Angle and Along mark the same place.
   claim if succeeds {
     every seat in result.seats {
-      -0.001 <= seat.along - walls.arc_length(request.radius, seat.angle) <= 0.001
+      -0.001 <= seat.along - as_distance(walls.arc_length(request.radius, seat.angle)) <= 0.001
     }
   }
 

@@ -4,8 +4,9 @@
 pub type Mm = Decimal(6)
 pub type Degrees = Decimal(12)
 
-// From one center to the next, in mm. It's finer than an Mm, because stepping adds up its errors.
-pub type Step = Decimal(9)
+// From one mark to another, in mm. It's finer than an Mm, because stepping adds up its errors, and
+// marking a small surface magnifies them.
+pub type Distance = Decimal(12)
 
 // Lengths end at a kilometer, which is about as far as floats can still resolve an Mm.
 pub type Length = Mm where 0 < it <= 1_000_000
@@ -18,6 +19,10 @@ pub fn nearest_mm(length: F64) -> Mm {
 
   units = (length * 1e6).round().to_int() else panic("a length is a few kilometers at most")
   Mm.units(units)
+}
+
+pub fn as_distance<D: Decimal>(length: D) -> Distance {
+  Distance.from_decimal(length, :half_even) else panic("a distance is a few kilometers at most")
 }
 
 // It takes two stones to have a gap.

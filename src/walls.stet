@@ -1,6 +1,6 @@
 // Measures the metal between seats from their marks alone, as someone with the printout would.
 import ./layout { Seat }
-import ./request { Degrees, Length, Mm, Request, Step, nearest_mm }
+import ./request { Degrees, Distance, Length, Mm, Request, as_distance, nearest_mm }
 
 // `stone` and `other` are positions in the list of seats.
 pub data Wall { stone: Size, other: Size, metal: Mm }
@@ -21,7 +21,7 @@ fn placed_at_angle(radius: Length, angle: Degrees, diameter: Length) -> Stone {
   placed(radius, F64(angle).to_radians(), diameter)
 }
 
-fn placed_along(radius: Length, along: Mm, diameter: Length) -> Stone {
+fn placed_along(radius: Length, along: Distance, diameter: Length) -> Stone {
   placed(radius, F64(along) / F64(radius), diameter)
 }
 
@@ -33,7 +33,7 @@ pub fn set_by_angle(request: Request, angles: [Degrees]) -> List<Stone> {
   List.filled_by(angles.size, i => placed_at_angle(request.radius, angles[i], request.diameters[i]))
 }
 
-pub fn set_by_distance_along(request: Request, alongs: [Mm]) -> List<Stone> {
+pub fn set_by_distance_along(request: Request, alongs: [Distance]) -> List<Stone> {
   claim result.size == alongs.size and every i, stone in result {
     identical(stone, placed_along(request.radius, alongs[i], request.diameters[i]))
   }
@@ -43,7 +43,7 @@ pub fn set_by_distance_along(request: Request, alongs: [Mm]) -> List<Stone> {
 
 // Walks dividers around the circle, from each seat to the next. If rounding has opened them wider
 // than the circle, they mark its far side.
-pub fn set_by_stepping(request: Request, to_nexts: [Step?]) -> List<Stone> {
+pub fn set_by_stepping(request: Request, to_nexts: [Distance?]) -> List<Stone> {
   claim result.size == to_nexts.size
 
   var stones = List<Stone>(), radians = 0.0
@@ -130,7 +130,12 @@ const max_drift = 0.005
 
 // Returns true if dividers that are walked from the first seat to the last land where the angles
 // do, and leave this gap everywhere, including where a circle closes.
-pub fn stepping_agrees(request: Request, angles: [Degrees], to_nexts: [Step?], gap: Mm) -> Bool {
+pub fn stepping_agrees(
+  request: Request,
+  angles: [Degrees],
+  to_nexts: [Distance?],
+  gap: Mm,
+) -> Bool {
   stepped = set_by_stepping(request, to_nexts)
   seated = set_by_angle(request, angles)
   lands_on_seats = every i, stone in stepped { center_distance(stone, seated[i]) <= max_drift }
@@ -169,14 +174,14 @@ pub fn fills_arc(request: Request, seats: [Seat]) -> Bool {
   claim if result { goes_forward(seats) and reaches_end(request, seats) }
   claim if result {
     every seat in seats {
-      -0.001 <= seat.along - arc_length(request.radius, seat.angle) <= 0.001
+      -0.001 <= seat.along - as_distance(arc_length(request.radius, seat.angle)) <= 0.001
     }
   }
 
   last = seats.last() else return false
   in_order = every i in 1..seats.size { 0 < seats[i].angle - seats[i - 1].angle <= 180.001 }
   marks_agree = seats.all(seat => {
-    (seat.along - arc_length(request.radius, seat.angle)).abs() <= 0.001
+    (seat.along - as_distance(arc_length(request.radius, seat.angle))).abs() <= 0.001
   })
 
   left = request.arc - last.angle

@@ -60,7 +60,7 @@ test "the check notices steps that add up to an unequal closing gap, or to a mis
 
 // Checks seats at these angles, on a circle of radius 10.
 fn fills(arc: Arc, angles: [Degrees]) -> Bool {
-  seats = angles.map(angle => Seat { ..first, angle, along: arc_length(10, angle) })
+  seats = angles.map(angle => Seat { ..first, angle, along: as_distance(arc_length(10, angle)) })
   fills_arc(Request { diameters: angles.map(_ => 2), radius: 10, arc, min_metal: 0 }, seats)
 }
 
