@@ -101,12 +101,15 @@ fn mark_angles(request: Request, solution: solver.Solution) -> List<Degrees> {
 // Three places nearly always do. Two roundings only pass the allowance if both are almost ties.
 fn mark_alongs(request: Request, solution: solver.Solution) -> List<Distance> {
   claim result.size == solution.angles.size
-  claim walls.all_leave(walls.set_by_distance_along(request, result), request.min_metal - 0.001)
+  claim walls.all_leave(
+    walls.set_by_distance_along(request, request.radius, result),
+    request.min_metal - 0.001,
+  )
 
   exact = solution.angles.map(angle => nearest_mm(F64(request.radius) * angle.to_radians()))
   for places in length_places..=Mm.places {
     alongs = exact.map(along => as_distance(rounded(along, places)))
-    stones = walls.set_by_distance_along(request, alongs)
+    stones = walls.set_by_distance_along(request, request.radius, alongs)
     if walls.all_leave(stones, request.min_metal - distance_allowance) { return alongs }
   }
 
@@ -136,8 +139,13 @@ fn mark_to_nexts(
   gap: Mm,
 ) -> List<Distance?> {
   claim result.size == request.diameters.size
-  claim walls.all_leave(walls.set_by_stepping(request, result), request.min_metal - 0.001)
-  claim if request.radius <= 500 { walls.stepping_agrees(request, angles, result, gap) }
+  claim walls.all_leave(
+    walls.set_by_stepping(request, request.radius, result),
+    request.min_metal - 0.001,
+  )
+  claim if request.radius <= 500 {
+    walls.stepping_agrees(request, request.radius, angles, result, gap)
+  }
 
   for places in length_places..=Step.places {
     to_nexts = List.filled_by(request.diameters.size, stone => {
@@ -145,9 +153,12 @@ fn mark_to_nexts(
     })
 
     is_best_possible = places == Step.places and request.radius > max_stepping_radius
-    if not (is_best_possible or walls.stepping_agrees(request, angles, to_nexts, gap)) { continue }
+    if not (is_best_possible
+        or walls.stepping_agrees(request, request.radius, angles, to_nexts, gap)) {
+      continue
+    }
 
-    stones = walls.set_by_stepping(request, to_nexts)
+    stones = walls.set_by_stepping(request, request.radius, to_nexts)
     if walls.all_leave(stones, request.min_metal - distance_allowance) { return to_nexts }
   }
 
@@ -168,7 +179,7 @@ fn mark_seats(request: Request, solution: solver.Solution, gap: Mm) -> List<Seat
 
   claim every other in 0..result.size {
     every stone in 0..other {
-      walls.metal_by_distance_along(request.radius, result[stone], result[other])
+      walls.metal_by_distance_along(request.radius, request.radius, result[stone], result[other])
         >= request.min_metal - 0.001
     }
   }
@@ -225,7 +236,7 @@ spec fn has_equal_gaps(request: Request, layout: Layout) -> Bool {
   every stone in 0..count {
     if stone + 1 < count or request.arc == 360 {
       next = layout.seats[if stone + 1 < count { stone + 1 } else { 0 }]
-      walls.leaves_gap(request.radius, layout.seats[stone], next, layout.gap)
+      walls.leaves_gap(request.radius, request.radius, layout.seats[stone], next, layout.gap)
     }
   }
 }
@@ -246,9 +257,7 @@ pub fn plan(request: Request) -> Layout {
 
   // Angle and Along mark the same place.
   claim if succeeds {
-    every seat in result.seats {
-      -0.001 <= seat.along - as_distance(walls.arc_length(request.radius, seat.angle)) <= 0.001
-    }
+    every seat in result.seats { walls.marks_one_place(request.radius, request.radius, seat) }
   }
 
   claim if succeeds { has_equal_gaps(request, result) }
@@ -256,7 +265,13 @@ pub fn plan(request: Request) -> Layout {
   // Walking dividers gives the same seats and gaps, on any circle that's up to a meter across.
   claim if succeeds and request.radius <= 500 {
     angles = result.seats.map(seat => seat.angle)
-    walls.stepping_agrees(request, angles, result.seats.map(seat => seat.to_next), result.gap)
+    walls.stepping_agrees(
+      request,
+      request.radius,
+      angles,
+      result.seats.map(seat => seat.to_next),
+      result.gap,
+    )
   }
 
   // The stated gap is the one that fills the arc, and never reads as less than the minimum.
@@ -279,8 +294,12 @@ pub fn plan(request: Request) -> Layout {
   claim if succeeds {
     every other in 0..result.seats.size {
       every stone in 0..other {
-        walls.metal_by_distance_along(request.radius, result.seats[stone], result.seats[other])
-          >= request.min_metal - 0.001
+        walls.metal_by_distance_along(
+          request.radius,
+          request.radius,
+          result.seats[stone],
+          result.seats[other],
+        ) >= request.min_metal - 0.001
       }
     }
   }
@@ -288,7 +307,7 @@ pub fn plan(request: Request) -> Layout {
   // with dividers that are walked from the first seat to the last,
   claim if succeeds {
     walls.all_leave(
-      walls.set_by_stepping(request, result.seats.map(seat => seat.to_next)),
+      walls.set_by_stepping(request, request.radius, result.seats.map(seat => seat.to_next)),
       request.min_metal - 0.001,
     )
   }
@@ -299,7 +318,8 @@ pub fn plan(request: Request) -> Layout {
       if stone + 1 < result.seats.size or request.arc == 360 {
         next = result.seats[if stone + 1 < result.seats.size { stone + 1 } else { 0 }]
         seat.to_next is some(step)
-          and walls.metal_across(F64(step), seat, next) >= request.min_metal - 0.001
+          and walls.metal_across(request.radius, request.radius, step, seat.diameter, next.diameter)
+            >= request.min_metal - 0.001
       }
     }
   }
@@ -342,17 +362,18 @@ pub fn plan(request: Request) -> Layout {
   solution = accepted_solution(request)
   gap = stated_gap(solution.gap, request.min_metal)
   seats = mark_seats(request, solution, gap)
-  if not walls.fills_arc(request, seats) { panic("the seats don't fill the arc") }
+  if not walls.fills_arc(request, request.radius, seats) { panic("the seats don't fill the arc") }
 
   for stone in 0..request.gap_count() {
     seat = seats[stone]
     next = seats[request.next_stone(stone)]
-    if not walls.leaves_gap(request.radius, seat, next, gap) {
+    if not walls.leaves_gap(request.radius, request.radius, seat, next, gap) {
       panic("the marks don't give equal gaps")
     }
 
     step = seat.to_next else panic("a gap has a distance across it")
-    if walls.metal_across(F64(step), seat, next) < request.min_metal - distance_allowance {
+    if walls.metal_across(request.radius, request.radius, step, seat.diameter, next.diameter)
+        < request.min_metal - distance_allowance {
       panic("the distance to the next seat leaves a wall too thin")
     }
   }

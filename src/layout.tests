@@ -152,7 +152,7 @@ test "the distance to the next seat gets more places where stepping would miss t
 
 test "stepping around a circle closes it with the same gap as the others" {
   request = Request { diameters: List.filled(30, 1.8), radius: 10, arc: 360, min_metal: 0.2 }
-  stones = walls.set_by_stepping(request, plan(request).seats.map(seat => seat.to_next))
+  stones = walls.set_by_stepping(request, 10, plan(request).seats.map(seat => seat.to_next))
   closing_gap = walls.metal_between(stones[29], stones[0])
   expect (closing_gap - walls.metal_between(stones[0], stones[1])).abs() <= 0.01
 }

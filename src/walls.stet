@@ -1,4 +1,7 @@
 // Measures the metal between seats from their marks alone, as someone with the printout would.
+//
+// Distances are marked on a circle of radius `surface`. Each seat is drilled from its mark along
+// the ring's radius, so the stones, and the metal between them, are on the circle of centers.
 import ./layout { Seat }
 import ./request { Degrees, Distance, Length, Mm, Request, as_distance, nearest_mm }
 
@@ -21,8 +24,8 @@ fn placed_at_angle(radius: Length, angle: Degrees, diameter: Length) -> Stone {
   placed(radius, F64(angle).to_radians(), diameter)
 }
 
-fn placed_along(radius: Length, along: Distance, diameter: Length) -> Stone {
-  placed(radius, F64(along) / F64(radius), diameter)
+fn placed_along(radius: Length, surface: Length, along: Distance, diameter: Length) -> Stone {
+  placed(radius, F64(along) / F64(surface), diameter)
 }
 
 pub fn set_by_angle(request: Request, angles: [Degrees]) -> List<Stone> {
@@ -33,24 +36,27 @@ pub fn set_by_angle(request: Request, angles: [Degrees]) -> List<Stone> {
   List.filled_by(angles.size, i => placed_at_angle(request.radius, angles[i], request.diameters[i]))
 }
 
-pub fn set_by_distance_along(request: Request, alongs: [Distance]) -> List<Stone> {
+pub fn set_by_distance_along(request: Request, surface: Length, alongs: [Distance]) -> List<Stone> {
   claim result.size == alongs.size and every i, stone in result {
-    identical(stone, placed_along(request.radius, alongs[i], request.diameters[i]))
+    identical(stone, placed_along(request.radius, surface, alongs[i], request.diameters[i]))
   }
 
-  List.filled_by(alongs.size, i => placed_along(request.radius, alongs[i], request.diameters[i]))
+  List.filled_by(
+    alongs.size,
+    i => placed_along(request.radius, surface, alongs[i], request.diameters[i]),
+  )
 }
 
-// Walks dividers around the circle, from each seat to the next. If rounding has opened them wider
-// than the circle, they mark its far side.
-pub fn set_by_stepping(request: Request, to_nexts: [Distance?]) -> List<Stone> {
+// Walks dividers around the surface, from each mark to the next. If rounding has opened them wider
+// than the surface, they mark its far side.
+pub fn set_by_stepping(request: Request, surface: Length, to_nexts: [Distance?]) -> List<Stone> {
   claim result.size == to_nexts.size
 
   var stones = List<Stone>(), radians = 0.0
   for i, to_next in to_nexts {
     stones.push(placed(request.radius, radians, request.diameters[i]))
     if to_next is some(step) {
-      radians += 2.0 * min(F64(step) / (2.0 * F64(request.radius)), 1.0).asin()
+      radians += 2.0 * min(F64(step) / (2.0 * F64(surface)), 1.0).asin()
     }
   }
 
@@ -87,8 +93,16 @@ pub fn is_plainly_thin(request: Request, stone: Stone, other: Stone) -> Bool {
   clearance(stone, other) + F64(request.radius) * wall_noise < F64(request.min_metal) - 0.0000005
 }
 
-pub fn metal_across(chord: F64, seat: Seat, other: Seat) -> Mm {
-  nearest_mm(chord - F64(seat.diameter) / 2.0 - F64(other.diameter) / 2.0)
+// Returns the metal between stones of these two diameters, if their marks are `step` apart.
+pub fn metal_across(
+  radius: Length,
+  surface: Length,
+  step: Distance,
+  diameter: Length,
+  other: Length,
+) -> Mm {
+  chord = F64(step) * (F64(radius) / F64(surface))
+  nearest_mm(chord - F64(diameter) / 2.0 - F64(other) / 2.0)
 }
 
 pub fn metal_by_angle(radius: Length, seat: Seat, other: Seat) -> Mm {
@@ -98,10 +112,10 @@ pub fn metal_by_angle(radius: Length, seat: Seat, other: Seat) -> Mm {
   )
 }
 
-pub fn metal_by_distance_along(radius: Length, seat: Seat, other: Seat) -> Mm {
+pub fn metal_by_distance_along(radius: Length, surface: Length, seat: Seat, other: Seat) -> Mm {
   metal_between(
-    placed_along(radius, seat.along, seat.diameter),
-    placed_along(radius, other.along, other.diameter),
+    placed_along(radius, surface, seat.along, seat.diameter),
+    placed_along(radius, surface, other.along, other.diameter),
   )
 }
 
@@ -109,19 +123,21 @@ pub fn metal_by_distance_along(radius: Length, seat: Seat, other: Seat) -> Mm {
 const gap_tolerance: Mm = 0.005
 
 // Returns true if each of the three ways to mark `next` from `seat` leaves this gap.
-pub fn leaves_gap(radius: Length, seat: Seat, next: Seat, gap: Mm) -> Bool {
+pub fn leaves_gap(radius: Length, surface: Length, seat: Seat, next: Seat, gap: Mm) -> Bool {
   claim if result {
     seat.to_next is some(distance)
-      and -0.005 <= metal_across(F64(distance), seat, next) - gap <= 0.005
+      and -0.005
+        <= metal_across(radius, surface, distance, seat.diameter, next.diameter) - gap
+        <= 0.005
       and -0.005 <= metal_by_angle(radius, seat, next) - gap <= 0.005
-      and -0.005 <= metal_by_distance_along(radius, seat, next) - gap <= 0.005
+      and -0.005 <= metal_by_distance_along(radius, surface, seat, next) - gap <= 0.005
   }
 
   to_next = seat.to_next else return false
   [
     metal_by_angle(radius, seat, next),
-    metal_by_distance_along(radius, seat, next),
-    metal_across(F64(to_next), seat, next),
+    metal_by_distance_along(radius, surface, seat, next),
+    metal_across(radius, surface, to_next, seat.diameter, next.diameter),
   ].all(metal => (metal - gap).abs() <= gap_tolerance)
 }
 
@@ -132,11 +148,12 @@ const max_drift = 0.005
 // do, and leave this gap everywhere, including where a circle closes.
 pub fn stepping_agrees(
   request: Request,
+  surface: Length,
   angles: [Degrees],
   to_nexts: [Distance?],
   gap: Mm,
 ) -> Bool {
-  stepped = set_by_stepping(request, to_nexts)
+  stepped = set_by_stepping(request, surface, to_nexts)
   seated = set_by_angle(request, angles)
   lands_on_seats = every i, stone in stepped { center_distance(stone, seated[i]) <= max_drift }
   has_gaps = every i in 0..request.gap_count() {
@@ -149,6 +166,18 @@ pub fn stepping_agrees(
 // Returns the distance along the circle that an angle spans.
 pub fn arc_length(radius: Length, angle: Degrees) -> Mm {
   nearest_mm(F64(radius) * F64(angle).to_radians())
+}
+
+// Angle and Along are within 0.001 mm of each other, on the surface or on the circle of centers,
+// whichever is smaller. The larger circle magnifies the rounding of one of them.
+pub spec fn marks_one_place(radius: Length, surface: Length, seat: Seat) -> Bool {
+  apart = (seat.along - as_distance(arc_length(surface, seat.angle))).abs()
+  if surface <= radius { apart <= 0.001 } else { F64(apart) * F64(radius) / F64(surface) <= 0.001 }
+}
+
+fn along_matches_angle(radius: Length, surface: Length, seat: Seat) -> Bool {
+  apart = (seat.along - as_distance(arc_length(surface, seat.angle))).abs()
+  if surface <= radius { apart <= 0.001 } else { F64(apart) * F64(radius) / F64(surface) <= 0.001 }
 }
 
 // The seats start at 0°, and each is further on than the last, by half the circle at most.
@@ -170,19 +199,15 @@ pub spec fn reaches_end(request: Request, seats: [Seat]) -> Bool {
 }
 
 // Equal gaps alone would allow seats that stop short, turn back or go around twice.
-pub fn fills_arc(request: Request, seats: [Seat]) -> Bool {
+pub fn fills_arc(request: Request, surface: Length, seats: [Seat]) -> Bool {
   claim if result { goes_forward(seats) and reaches_end(request, seats) }
   claim if result {
-    every seat in seats {
-      -0.001 <= seat.along - as_distance(arc_length(request.radius, seat.angle)) <= 0.001
-    }
+    every seat in seats { marks_one_place(request.radius, surface, seat) }
   }
 
   last = seats.last() else return false
   in_order = every i in 1..seats.size { 0 < seats[i].angle - seats[i - 1].angle <= 180.001 }
-  marks_agree = seats.all(seat => {
-    (seat.along - as_distance(arc_length(request.radius, seat.angle))).abs() <= 0.001
-  })
+  marks_agree = seats.all(seat => along_matches_angle(request.radius, surface, seat))
 
   left = request.arc - last.angle
   is_filled = if request.is_full_circle() {

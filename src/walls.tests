@@ -5,20 +5,20 @@ const first = Seat { diameter: 2, angle: 0, along: 0, to_next: 10 }
 const second = Seat { diameter: 4, angle: 60, along: 10.472, to_next: none }
 
 test "the check accepts marks that give the gap, to within 0.005 mm" {
-  expect leaves_gap(10, first, second, each(6.996, 7, 7.004))
-  expect not leaves_gap(10, first, second, each(6.994, 7.006))
+  expect leaves_gap(10, 10, first, second, each(6.996, 7, 7.004))
+  expect not leaves_gap(10, 10, first, second, each(6.994, 7.006))
 }
 
 test "the check notices a slip in any one mark" {
-  expect not leaves_gap(10, first, Seat { ..second, angle: 60.05 }, 7)
-  expect not leaves_gap(10, first, Seat { ..second, along: 10.48 }, 7)
-  expect not leaves_gap(10, Seat { ..first, to_next: 10.006 }, second, 7)
-  expect not leaves_gap(10, Seat { ..first, to_next: none }, second, 7)
+  expect not leaves_gap(10, 10, first, Seat { ..second, angle: 60.05 }, 7)
+  expect not leaves_gap(10, 10, first, Seat { ..second, along: 10.48 }, 7)
+  expect not leaves_gap(10, 10, Seat { ..first, to_next: 10.006 }, second, 7)
+  expect not leaves_gap(10, 10, Seat { ..first, to_next: none }, second, 7)
 }
 
 test "the gap that closes a circle is measured the short way" {
   last = Seat { diameter: 4, angle: 300, along: 52.36, to_next: 10 }
-  expect leaves_gap(10, last, first, 7)
+  expect leaves_gap(10, 10, last, first, 7)
 }
 
 test "the thinnest wall is found, even if it's only a millionth thinner than another" {
@@ -36,8 +36,10 @@ test "each way of marking sets the stones of a 6-8-10 triangle 1 mm apart" {
   request = Request { diameters: [7, 3, 11], radius: 5, arc: 360, min_metal: 0 }
   stones = each(
     set_by_angle(request, [0, 73.739795, 180]),
-    set_by_distance_along(request, [0, 6.435011, 15.707963]),
-    set_by_stepping(request, [6, 8, none]),
+    set_by_distance_along(request, 5, [0, 6.435011, 15.707963]),
+    set_by_distance_along(request, 10, [0, 12.870022, 31.415927]),
+    set_by_stepping(request, 5, [6, 8, none]),
+    set_by_stepping(request, 1, [1.2, 1.6, none]),
   )
   expect metal_between(stones[0], stones[1]) == 1
   expect metal_between(stones[1], stones[2]) == 1
@@ -48,20 +50,20 @@ test "each way of marking sets the stones of a 6-8-10 triangle 1 mm apart" {
 test "the check notices steps that add up to an unequal closing gap, or to a missed seat" {
   hexagon = Request { diameters: List.filled(6, 3), radius: 10, arc: 360, min_metal: 0 }
   angles: List<Degrees> = [0, 60, 120, 180, 240, 300]
-  expect stepping_agrees(hexagon, angles, List.filled(6, each(9.9992, 10, 10.0008)), 7)
+  expect stepping_agrees(hexagon, 10, angles, List.filled(6, each(9.9992, 10, 10.0008)), 7)
 
   // These land within 0.005 mm of their seats, and leave 6.996 mm to close the circle.
-  expect not stepping_agrees(hexagon, angles, List.filled(6, 10.0008), 7.002)
+  expect not stepping_agrees(hexagon, 10, angles, List.filled(6, 10.0008), 7.002)
 
   // An arc has no closing gap, but its last seat is 0.006 mm out.
   arc = Request { ..hexagon, arc: 300 }
-  expect not stepping_agrees(arc, angles, List.filled(6, each(9.999, 10.001)), 7)
+  expect not stepping_agrees(arc, 10, angles, List.filled(6, each(9.999, 10.001)), 7)
 }
 
 // Checks seats at these angles, on a circle of radius 10.
 fn fills(arc: Arc, angles: [Degrees]) -> Bool {
   seats = angles.map(angle => Seat { ..first, angle, along: as_distance(arc_length(10, angle)) })
-  fills_arc(Request { diameters: angles.map(_ => 2), radius: 10, arc, min_metal: 0 }, seats)
+  fills_arc(Request { diameters: angles.map(_ => 2), radius: 10, arc, min_metal: 0 }, 10, seats)
 }
 
 test "the check notices seats that start late, stop short, overrun, turn back or go around twice" {
@@ -76,12 +78,28 @@ test "the check notices seats that start late, stop short, overrun, turn back or
 
 test "the check notices a distance along the circle that isn't at its angle" {
   request = Request { diameters: [2, 4], radius: 10, arc: 60, min_metal: 0 }
-  expect fills_arc(request, [first, second])
-  expect not fills_arc(request, [first, Seat { ..second, along: each(10.47, 52.36) }])
+  expect fills_arc(request, 10, [first, second])
+  expect not fills_arc(request, 10, [first, Seat { ..second, along: each(10.47, 52.36) }])
 }
 
 test "on a large circle, the check measures the end of the arc in millimeters" {
   request = Request { diameters: [2, 4], radius: 1000, arc: 60, min_metal: 0 }
-  expect fills_arc(request, [first, Seat { ..second, along: 1047.198 }])
-  expect not fills_arc(request, [first, Seat { ..second, angle: 59.9995, along: 1047.189 }])
+  expect fills_arc(request, 1000, [first, Seat { ..second, along: 1047.198 }])
+  expect not fills_arc(request, 1000, [first, Seat { ..second, angle: 59.9995, along: 1047.189 }])
+}
+
+test "marks on a surface are judged by the gap that they leave between the stones" {
+  // The surface is a tenth of the size, so a slip of 0.0006 mm there moves a stone by 0.006 mm.
+  (from, to) = (Seat { ..first, to_next: 1 }, Seat { ..second, along: 1.0472 })
+  expect leaves_gap(10, 1, from, to, 7)
+  expect not leaves_gap(10, 1, Seat { ..from, to_next: 1.0006 }, to, 7)
+  expect not leaves_gap(10, 1, from, Seat { ..to, along: 1.0478 }, 7)
+}
+
+test "Angle and Along are compared on the smaller of the two circles" {
+  request = Request { diameters: [2, 4], radius: 10, arc: 60, min_metal: 0 }
+  expect fills_arc(request, 1, [first, Seat { ..second, along: 1.048 }])
+  expect not fills_arc(request, 1, [first, Seat { ..second, along: each(1.046, 1.049, 10.472) }])
+  expect fills_arc(request, 100, [first, Seat { ..second, along: 104.729 }])
+  expect not fills_arc(request, 100, [first, Seat { ..second, along: each(104.709, 104.73) }])
 }
