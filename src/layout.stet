@@ -1,5 +1,5 @@
 // Turns a request into the marks to make, or refuses it.
-import ./request { Degrees, Distance, Length, Mm, Request, as_distance, nearest_mm }
+import ./request { Degrees, Distance, Length, Mm, Request, Surface, as_distance, nearest_mm }
 import ./solver
 import ./walls
 
@@ -7,11 +7,12 @@ import ./walls
 pub data Seat {
   diameter: Length,
   angle: Degrees,
-  along: Distance,     // around the circle, from the first stone's center
-  to_next: Distance?,  // in a straight line, to the next stone's center, if there is one
+  along: Distance,     // around the circle, from the first stone's mark
+  to_next: Distance?,  // in a straight line, to the next stone's mark, if there is one
 }
 
-pub data Layout { gap: Mm, seats: List<Seat> }
+// The marks are on `surface`, or else on the circle of centers.
+pub data Layout { gap: Mm, seats: List<Seat>, surface: Surface? = none }
 
 pub type Refusal =
   | thin_gap(Shortfall)
@@ -98,22 +99,37 @@ fn mark_angles(request: Request, solution: solver.Solution) -> List<Degrees> {
   panic("the angles leave a wall too thin")
 }
 
-// Three places nearly always do. Two roundings only pass the allowance if both are almost ties.
-fn mark_alongs(request: Request, solution: solver.Solution) -> List<Distance> {
+fn nearest_distance(length: F64) -> Distance {
+  Distance.from_float(length, :half_even) else panic("a distance is a few kilometers at most")
+}
+
+// On the circle of centers, three places nearly always do: two roundings only pass the allowance if
+// both are almost ties. A smaller surface magnifies them.
+fn mark_alongs(
+  request: Request,
+  surface: Length,
+  solution: solver.Solution,
+  gap: Mm,
+) -> List<Distance> {
   claim result.size == solution.angles.size
   claim walls.all_leave(
-    walls.set_by_distance_along(request, request.radius, result),
+    walls.set_by_distance_along(request, surface, result),
     request.min_metal - 0.001,
   )
 
-  exact = solution.angles.map(angle => nearest_mm(F64(request.radius) * angle.to_radians()))
-  for places in length_places..=Mm.places {
-    alongs = exact.map(along => as_distance(rounded(along, places)))
-    stones = walls.set_by_distance_along(request, request.radius, alongs)
+  exact = solution.angles.map(angle => {
+    along = F64(surface) * angle.to_radians()
+    if surface == request.radius { as_distance(nearest_mm(along)) } else { nearest_distance(along) }
+  })
+
+  for places in length_places..=Distance.places {
+    alongs = exact.map(along => rounded(along, places))
+    stones = walls.set_by_distance_along(request, surface, alongs)
+    if not walls.has_gaps(request, stones, gap) { continue }
     if walls.all_leave(stones, request.min_metal - distance_allowance) { return alongs }
   }
 
-  panic("the distances along the circle leave a wall too thin")
+  panic("the distances along the circle leave unequal gaps or a wall too thin")
 }
 
 // Extra places are rounded down, and from just under the chord. Stepping then stops short of the
@@ -129,36 +145,59 @@ fn rounded_step(chord: F64, places: Int) -> Distance {
   as_distance(step else panic("a chord is a few kilometers at most"))
 }
 
+// How far under its chord a step on a surface starts, as a share of it. That's a few floats.
+const step_margin = 1e-15
+
+// Rounds as `rounded_step` does, with a margin that scales with the surface.
+fn rounded_surface_step(chord: F64, places: Int) -> Distance {
+  if places == length_places { return rounded(nearest_distance(chord), places) }
+
+  Distance.from_float(chord * (1.0 - step_margin), :floor)?.round(places, :floor)
+    else panic("a chord is a few kilometers at most")
+}
+
+// Returns the step across each gap, given the chords between the centers.
+fn rounded_steps(radius: Length, surface: Length, chords: [F64], places: Int) -> List<Distance> {
+  if surface == radius { return chords.map(chord => rounded_step(chord, places)) }
+
+  chords.map(chord => rounded_surface_step(chord * F64(surface) / F64(radius), places))
+}
+
+// Returns true if each step leaves the gap, and enough metal, when it's taken by itself.
+fn each_step_fits(request: Request, surface: Length, steps: [Distance], gap: Mm) -> Bool {
+  every stone, step in steps {
+    (diameter, next) = (request.diameters[stone], request.diameters[request.next_stone(stone)])
+    metal = walls.metal_across(request.radius, surface, step, diameter, next)
+    walls.is_near_gap(metal, gap) and metal >= request.min_metal - distance_allowance
+  }
+}
+
 // Someone who steps from seat to seat adds up the rounding of every step, which moves the later
 // seats and ends up in the gap that closes a circle. So many steps, or one of nearly 180°, can need
 // more places.
 fn mark_to_nexts(
   request: Request,
+  surface: Length,
   solution: solver.Solution,
   angles: [Degrees],
   gap: Mm,
 ) -> List<Distance?> {
   claim result.size == request.diameters.size
-  claim walls.all_leave(
-    walls.set_by_stepping(request, request.radius, result),
-    request.min_metal - 0.001,
-  )
-  claim if request.radius <= 500 {
-    walls.stepping_agrees(request, request.radius, angles, result, gap)
-  }
+  claim walls.all_leave(walls.set_by_stepping(request, surface, result), request.min_metal - 0.001)
+  claim if request.radius <= 500 { walls.stepping_agrees(request, surface, angles, result, gap) }
 
-  for places in length_places..=Step.places {
-    to_nexts = List.filled_by(request.diameters.size, stone => {
-      solution.chords.get(stone).map(chord => rounded_step(chord, places))
-    })
+  max_places = if surface == request.radius { Step.places } else { Distance.places }
+  for places in length_places..=max_places {
+    steps = rounded_steps(request.radius, surface, solution.chords, places)
+    if not each_step_fits(request, surface, steps, gap) { continue }
 
-    is_best_possible = places == Step.places and request.radius > max_stepping_radius
-    if not (is_best_possible
-        or walls.stepping_agrees(request, request.radius, angles, to_nexts, gap)) {
+    to_nexts: List<Distance?> = List.filled_by(request.diameters.size, stone => steps.get(stone))
+    is_best_possible = places == max_places and request.radius > max_stepping_radius
+    if not (is_best_possible or walls.stepping_agrees(request, surface, angles, to_nexts, gap)) {
       continue
     }
 
-    stones = walls.set_by_stepping(request, request.radius, to_nexts)
+    stones = walls.set_by_stepping(request, surface, to_nexts)
     if walls.all_leave(stones, request.min_metal - distance_allowance) { return to_nexts }
   }
 
@@ -166,11 +205,11 @@ fn mark_to_nexts(
 }
 
 // Each number is rounded from the solution, and not from another mark, so errors don't add up.
-fn mark_seats(request: Request, solution: solver.Solution, gap: Mm) -> List<Seat> {
+fn mark_seats(request: Request, surface: Length, solution: solver.Solution, gap: Mm) -> List<Seat> {
   claim result.map(seat => seat.diameter) == request.diameters
   claim result.map(seat => seat.angle) == mark_angles(request, solution)
   claim result.map(seat => seat.to_next)
-    == mark_to_nexts(request, solution, mark_angles(request, solution), gap)
+    == mark_to_nexts(request, surface, solution, mark_angles(request, solution), gap)
   claim every other in 0..result.size {
     every stone in 0..other {
       walls.metal_by_angle(request.radius, result[stone], result[other]) >= request.min_metal
@@ -179,14 +218,14 @@ fn mark_seats(request: Request, solution: solver.Solution, gap: Mm) -> List<Seat
 
   claim every other in 0..result.size {
     every stone in 0..other {
-      walls.metal_by_distance_along(request.radius, request.radius, result[stone], result[other])
+      walls.metal_by_distance_along(request.radius, surface, result[stone], result[other])
         >= request.min_metal - 0.001
     }
   }
 
   angles = mark_angles(request, solution)
-  alongs = mark_alongs(request, solution)
-  to_nexts = mark_to_nexts(request, solution, angles, gap)
+  alongs = mark_alongs(request, surface, solution, gap)
+  to_nexts = mark_to_nexts(request, surface, solution, angles, gap)
   List.filled_by(request.diameters.size, stone => Seat {
     diameter: request.diameters[stone],
     angle: angles[stone],
@@ -231,17 +270,20 @@ pub fn accepts(request: Request) -> Bool {
 }
 
 // Stone i's gap is measured to the next stone, and the last stone's to the first in a full circle.
-spec fn has_equal_gaps(request: Request, layout: Layout) -> Bool {
+spec fn has_equal_gaps(request: Request, surface: Length, layout: Layout) -> Bool {
   count = layout.seats.size
   every stone in 0..count {
     if stone + 1 < count or request.arc == 360 {
       next = layout.seats[if stone + 1 < count { stone + 1 } else { 0 }]
-      walls.leaves_gap(request.radius, request.radius, layout.seats[stone], next, layout.gap)
+      walls.leaves_gap(request.radius, surface, layout.seats[stone], next, layout.gap)
     }
   }
 }
 
-pub fn plan(request: Request) -> Layout {
+pub fn plan(request: Request, surface: Surface? = none) -> Layout {
+  // Distances are measured on the surface, if there is one.
+  spec measured_at = if surface is some(radius) { radius } else { request.radius }
+
   claim if accepts(request) returns is_accepted { succeeds == is_accepted }
 
   // Each stone gets one seat, in order.
@@ -257,17 +299,17 @@ pub fn plan(request: Request) -> Layout {
 
   // Angle and Along mark the same place.
   claim if succeeds {
-    every seat in result.seats { walls.marks_one_place(request.radius, request.radius, seat) }
+    every seat in result.seats { walls.marks_one_place(request.radius, measured_at, seat) }
   }
 
-  claim if succeeds { has_equal_gaps(request, result) }
+  claim if succeeds { has_equal_gaps(request, measured_at, result) }
 
   // Walking dividers gives the same seats and gaps, on any circle that's up to a meter across.
   claim if succeeds and request.radius <= 500 {
     angles = result.seats.map(seat => seat.angle)
     walls.stepping_agrees(
       request,
-      request.radius,
+      measured_at,
       angles,
       result.seats.map(seat => seat.to_next),
       result.gap,
@@ -296,7 +338,7 @@ pub fn plan(request: Request) -> Layout {
       every stone in 0..other {
         walls.metal_by_distance_along(
           request.radius,
-          request.radius,
+          measured_at,
           result.seats[stone],
           result.seats[other],
         ) >= request.min_metal - 0.001
@@ -307,7 +349,7 @@ pub fn plan(request: Request) -> Layout {
   // with dividers that are walked from the first seat to the last,
   claim if succeeds {
     walls.all_leave(
-      walls.set_by_stepping(request, request.radius, result.seats.map(seat => seat.to_next)),
+      walls.set_by_stepping(request, measured_at, result.seats.map(seat => seat.to_next)),
       request.min_metal - 0.001,
     )
   }
@@ -318,7 +360,7 @@ pub fn plan(request: Request) -> Layout {
       if stone + 1 < result.seats.size or request.arc == 360 {
         next = result.seats[if stone + 1 < result.seats.size { stone + 1 } else { 0 }]
         seat.to_next is some(step)
-          and walls.metal_across(request.radius, request.radius, step, seat.diameter, next.diameter)
+          and walls.metal_across(request.radius, measured_at, step, seat.diameter, next.diameter)
             >= request.min_metal - 0.001
       }
     }
@@ -361,22 +403,23 @@ pub fn plan(request: Request) -> Layout {
 
   solution = accepted_solution(request)
   gap = stated_gap(solution.gap, request.min_metal)
-  seats = mark_seats(request, solution, gap)
-  if not walls.fills_arc(request, request.radius, seats) { panic("the seats don't fill the arc") }
+  marked = request.marked_radius(surface)
+  seats = mark_seats(request, marked, solution, gap)
+  if not walls.fills_arc(request, marked, seats) { panic("the seats don't fill the arc") }
 
   for stone in 0..request.gap_count() {
     seat = seats[stone]
     next = seats[request.next_stone(stone)]
-    if not walls.leaves_gap(request.radius, request.radius, seat, next, gap) {
+    if not walls.leaves_gap(request.radius, marked, seat, next, gap) {
       panic("the marks don't give equal gaps")
     }
 
     step = seat.to_next else panic("a gap has a distance across it")
-    if walls.metal_across(request.radius, request.radius, step, seat.diameter, next.diameter)
+    if walls.metal_across(request.radius, marked, step, seat.diameter, next.diameter)
         < request.min_metal - distance_allowance {
       panic("the distance to the next seat leaves a wall too thin")
     }
   }
 
-  Layout { gap, seats }
+  Layout { gap, seats, surface }
 }

@@ -234,3 +234,62 @@ test "a request is judged the same without its marks" (request: Request) {
 
   expect refusal(request) is none and accepts(request)
 }
+
+test "a surface scales the distances, and leaves the gap and the angles" {
+  expect plan(Request { diameters: [7, 3, 11], radius: 5, arc: 360, min_metal: 0.2 }, 10)
+    == Layout {
+      gap: 1,
+      seats: [
+        Seat { diameter: 7, angle: 0, along: 0, to_next: 12 },
+        Seat { diameter: 3, angle: 73.74, along: 12.87, to_next: 16 },
+        Seat { diameter: 11, angle: 180, along: 31.416, to_next: 20 },
+      ],
+      surface: 10,
+    }
+}
+
+test "a distance on a surface is the nearest, even if it's almost a tie" {
+  // The arc is 10.4734995 mm long.
+  request = Request { diameters: [2, 4], radius: 10, arc: 30.004366, min_metal: 0.2 }
+  expect plan(request, 20).seats[1].along == 10.473
+}
+
+test "a small surface gets more places only where its rounding would thin a wall" {
+  // The gap is 0.2 mm. Three places are 0.0004 mm short, which is 0.002 mm at the centers.
+  request = Request { diameters: [9.8, 9.8], radius: 10, arc: 60, min_metal: 0.2 }
+  expect plan(request, 2.00041).seats[0].to_next == 2.0004
+  expect plan(request, 2).seats[1].along == 2.0944
+
+  with_spare = Request { ..request, min_metal: 0.198 }
+  expect plan(with_spare, 2.00041).seats[0].to_next == 2
+  expect plan(with_spare, 2).seats[1].along == 2.094
+}
+
+test "a small surface gets more places where its rounding would make the gaps unequal" {
+  // Three places would take about 0.036 mm off a gap, and four over 0.005 mm.
+  seats = plan(Request { diameters: [2, 2, 2], radius: 100, arc: 6, min_metal: 0 }, 1).seats
+  expect seats.map(seat => seat.along) == [0, 0.05236, 0.10472]
+  expect seats.filter_map(seat => seat.to_next) == [0.05235, 0.05235]
+}
+
+test "any surface gives the same gap, angles or refusal" (request: Request, drawn: Surface) {
+  surface: Surface = each(drawn, 1, 1_000_000)
+  plain = plan(request) catch reason {
+    _ = plan(request, surface) catch same {
+      expect same == reason
+      return
+    }
+
+    panic("a surface got a refused request its layout")
+  }
+
+  marked = plan(request, surface)
+  expect marked.gap == plain.gap
+  expect marked.seats.map(seat => seat.angle) == plain.seats.map(seat => seat.angle)
+}
+
+test "a surface on the circle of centers gives the same marks as none" (request: Request) {
+  surface = Surface.of(request.radius) else return
+  plain = plan(request) catch _ { return }
+  expect plan(request, surface).seats == plain.seats
+}

@@ -11,6 +11,7 @@ pub type Distance = Decimal(12)
 // Lengths end at a kilometer, which is about as far as floats can still resolve an Mm.
 pub type Length = Mm where 0 < it <= 1_000_000
 pub type Thickness = Mm where 0 <= it <= 1_000_000
+pub type Surface = Mm where 1 <= it <= 1_000_000  // the radius of the band where it's marked
 pub type Arc = Degrees where 0 < it <= 360
 
 // Returns the nearest Mm to a length that was worked out in floats.
@@ -28,6 +29,7 @@ pub fn as_distance<D: Decimal>(length: D) -> Distance {
 // It takes two stones to have a gap.
 pub type Diameters = List<Length> where it.size >= 2
 
+// The surface isn't part of this, so that it can't affect the gap, an angle, a fit or a refusal.
 pub data Request {
   diameters: Diameters,
   radius: Length,  // of the circle that the centers lie on
@@ -36,6 +38,11 @@ pub data Request {
 }
 
 pub fn Request.is_full_circle(self) -> Bool { @arc == 360 }
+
+// With no surface, the marks are on the circle of centers.
+pub fn Request.marked_radius(self, surface: Surface?) -> Length {
+  if surface is some(radius) { radius } else { @radius }
+}
 
 // Gap i follows stone i. In a full circle, the last gap leads back to the first stone.
 pub fn Request.gap_count(self) -> Size {

@@ -122,6 +122,15 @@ pub fn metal_by_distance_along(radius: Length, surface: Length, seat: Seat, othe
 // Half of the 0.01 mm that any two gaps may differ by.
 const gap_tolerance: Mm = 0.005
 
+pub fn is_near_gap(metal: Mm, gap: Mm) -> Bool { (metal - gap).abs() <= gap_tolerance }
+
+// Returns true if all neighbors have this gap, including where a circle closes.
+pub fn has_gaps(request: Request, stones: [Stone], gap: Mm) -> Bool {
+  every i in 0..request.gap_count() {
+    is_near_gap(metal_between(stones[i], stones[request.next_stone(i)]), gap)
+  }
+}
+
 // Returns true if each of the three ways to mark `next` from `seat` leaves this gap.
 pub fn leaves_gap(radius: Length, surface: Length, seat: Seat, next: Seat, gap: Mm) -> Bool {
   claim if result {
@@ -138,7 +147,7 @@ pub fn leaves_gap(radius: Length, surface: Length, seat: Seat, next: Seat, gap: 
     metal_by_angle(radius, seat, next),
     metal_by_distance_along(radius, surface, seat, next),
     metal_across(radius, surface, to_next, seat.diameter, next.diameter),
-  ].all(metal => (metal - gap).abs() <= gap_tolerance)
+  ].all(metal => is_near_gap(metal, gap))
 }
 
 // How far from its angle's mark stepping may put a seat, in mm.
@@ -156,11 +165,7 @@ pub fn stepping_agrees(
   stepped = set_by_stepping(request, surface, to_nexts)
   seated = set_by_angle(request, angles)
   lands_on_seats = every i, stone in stepped { center_distance(stone, seated[i]) <= max_drift }
-  has_gaps = every i in 0..request.gap_count() {
-    (metal_between(stepped[i], stepped[request.next_stone(i)]) - gap).abs() <= gap_tolerance
-  }
-
-  lands_on_seats and has_gaps
+  lands_on_seats and has_gaps(request, stepped, gap)
 }
 
 // Returns the distance along the circle that an angle spans.
