@@ -1,4 +1,4 @@
-// ring-spacer --radius MM|fit [--arc DEGREES|fit] --min-metal MM DIAMETER...
+// ring-spacer --radius MM|fit [--arc DEGREES|fit] --min-metal MM [--surface MM] DIAMETER...
 //
 // Exits with 1 if the layout is refused, 2 for a wrong command line, and 3 if output was lost.
 import cli
@@ -7,7 +7,7 @@ import system
 import ./fit
 import ./layout
 import ./report
-import ./request { Degrees, Mm, Request, nearest_mm }
+import ./request { Degrees, Mm, Request, Surface, nearest_mm }
 
 // Spaces round stones around a ring with equal gaps, and prints where to drill each seat.
 // Either --radius or --arc can be fit, to find it in steps of 0.01 mm or 0.1 degrees.
@@ -22,13 +22,16 @@ data Options {
   arc: ArcArgument = :typed(360.0),
   // the thinnest metal allowed between stones
   min_metal: ThicknessArgument,
+  // radius of the surface that you mark, to give Along and To next on it
+  surface: SurfaceArgument?,
 } where not (radius is :fit and arc is :fit), "only one of --radius and --arc can be fit"
 
 Options is cli.Cli {
   diameters as "DIAMETER",
   radius as "-r --radius MM",
   arc as "-a --arc DEGREES",
-  min_metal as "-m --min-metal MM"
+  min_metal as "-m --min-metal MM",
+  surface as "-s --surface MM"
 }
 
 // A size that's typed, or left for the program to find.
@@ -51,6 +54,7 @@ SizeArgument is FromText {
 // These are floats, so that a number from a calculator can be passed with all its digits.
 type LengthArgument = F64 where 0.000001 <= it <= 1e6, "has to be from 0.000001 to 1000000 mm"
 type ThicknessArgument = F64 where 0.0 <= it <= 1e6, "has to be from 0 to 1000000 mm"
+type SurfaceArgument = F64 where 1.0 <= it <= 1e6, "has to be from 1 to 1000000 mm"
 type DiameterArguments = List<LengthArgument> where it.size >= 2, "needs at least two stones"
 
 type RadiusArgument = SizeArgument
@@ -114,6 +118,15 @@ fn Options.request(self) -> Request? {
   typed
 }
 
+fn Options.marked_surface(self) -> Surface? {
+  claim match @surface {
+    some(given) => result is some(radius) and is_nearest(radius, given)
+    none => result is none
+  }
+
+  nearest_mm(try @surface)
+}
+
 const no_radius_line: LogLine = "ring-spacer: refused: no radius fits these stones over this arc"
 
 fn refusal_line(request: Request, refusal: layout.Refusal) -> LogLine {
@@ -141,7 +154,7 @@ fn main() -> u8 {
   claim before io.write_stdout(text) {
     any cli.read<Options>(_, _, _, _, _) returned given {
       given.request() is some(asked)
-        and layout.plan(asked) returns marks
+        and layout.plan(asked, given.marked_surface()) returns marks
         and text == report.describe_layout(asked, marks)
     }
   }
@@ -152,7 +165,7 @@ fn main() -> u8 {
   claim after cli.read<Options>(_, _, _, _, _) returned given {
     match given.request() {
       none => result == 1 and any io.report(_, line) returned _ { line == no_radius_line }
-      some(asked) => if layout.plan(asked) fails layout.Refusal(refused) {
+      some(asked) => if layout.plan(asked, given.marked_surface()) fails layout.Refusal(refused) {
         result == 1 and any io.report(_, line) returned _ { line == refusal_line(asked, refused) }
       } else {
         io.write_stdout called and result == if io.write_stdout returned _ { 0 } else { 3 }
@@ -162,7 +175,9 @@ fn main() -> u8 {
 
   options = cli.read<Options>("ring-spacer") catch e { return cli.report(e) }
   wanted = options.request() else return io.report(1, no_radius_line)
-  planned = layout.plan(wanted) catch refusal { return refuse(wanted, refusal) }
+  planned = layout.plan(wanted, options.marked_surface()) catch refusal {
+    return refuse(wanted, refusal)
+  }
 
   io.write_stdout(report.describe_layout(wanted, planned)) catch e {
     return io.report(3, "ring-spacer: output was lost: {e}")

@@ -272,6 +272,158 @@ test "if no arc fits, the answer is the full circle's" with scenarios {
   })
 }
 
+test "gives the distances on a surface above the centers" with scenarios {
+  stdout = """
+    7 stones over 120° (first center to last), at a radius of 9.500 mm
+    Gap: 0.549 mm (minimum 0.200 mm)
+
+    Stone  Diameter    Angle   Along  To next
+        1     2.000    0.000   0.000    2.946
+        2     2.500   16.940   2.957    3.472
+        3     3.000   36.935   6.446    3.998
+        4     3.500   60.000  10.472    3.998
+        5     3.000   83.065  14.498    3.472
+        6     2.500  103.060  17.987    2.946
+        7     2.000  120.000  20.944        -
+
+    Angles are in degrees, and lengths in mm.
+    Along: around the surface, at a radius of 10.000 mm, from the mark of stone 1.
+    To next: straight from mark to mark on that surface.
+
+    """
+  with_tool(() => {
+    expect run_command("--radius 9.5 --arc 120 --min-metal 0.2 --surface 10 2 2.5 3 3.5 3 2.5 2")
+      == CommandResult { stdout }
+  })
+}
+
+test "gives the distances on a surface below the centers" with scenarios {
+  stdout = """
+    5 stones over 90° (first center to last), at a radius of 11.000 mm
+    Gap: 0.792 mm (minimum 0.200 mm)
+
+    Stone  Diameter   Angle   Along  To next
+        1     3.000   0.000   0.000    3.748
+        2     3.500  21.172   3.769    4.211
+        3     4.000  45.000   8.011    4.211
+        4     3.500  68.828  12.253    3.748
+        5     3.000  90.000  16.022        -
+
+    Angles are in degrees, and lengths in mm.
+    Along: around the surface, at a radius of 10.200 mm, from the mark of stone 1.
+    To next: straight from mark to mark on that surface.
+
+    """
+  with_tool(() => {
+    expect run_command("-r 11 -a 90 -m 0.2 -s 10.2 3 3.5 4 3.5 3") == CommandResult { stdout }
+  })
+}
+
+test "closes a full circle on the surface" with scenarios {
+  stdout = """
+    8 stones around a full circle, at a radius of 9.000 mm
+    Gap: 2.884 mm (minimum 0.300 mm)
+
+    Stone  Diameter    Angle   Along  To next
+        1     5.000    0.000   0.000    8.143
+        2     4.500   50.192   8.410    7.610
+        3     4.000   96.893  16.235    7.077
+        4     3.500  140.149  23.482    6.543
+        5     3.000  180.000  30.159    6.543
+        6     3.500  219.851  36.836    7.077
+        7     4.000  263.107  44.084    7.610
+        8     4.500  309.808  51.909    8.143
+
+    Angles are in degrees, and lengths in mm.
+    Along: around the surface, at a radius of 9.600 mm, from the mark of stone 1.
+    To next: straight from mark to mark on that surface, and from the last to stone 1.
+
+    """
+  with_tool(() => {
+    expect run_command("-r 9 -m 0.3 -s 9.6 5 4.5 4 3.5 3 3.5 4 4.5") == CommandResult { stdout }
+  })
+}
+
+test "fits the arc to the centers, and not to the surface" with scenarios {
+  stdout = """
+    7 stones over 107.3° (first center to last), at a radius of 9.500 mm
+    Gap: 0.202 mm (minimum 0.200 mm)
+
+    Stone  Diameter    Angle   Along  To next
+        1     2.000    0.000   0.000    2.646
+        2     2.500   14.832   2.653    3.186
+        3     3.000   32.711   5.852    3.725
+        4     3.500   53.650   9.598    3.725
+        5     3.000   74.589  13.344    3.186
+        6     2.500   92.468  16.542    2.646
+        7     2.000  107.300  19.196        -
+
+    Angles are in degrees, and lengths in mm.
+    Along: around the surface, at a radius of 10.250 mm, from the mark of stone 1.
+    To next: straight from mark to mark on that surface.
+
+    """
+  with_tool(() => {
+    expect run_command("-r 9.5 -a fit -m 0.2 -s 10.25 2 2.5 3 3.5 3 2.5 2")
+      == CommandResult { stdout }
+  })
+}
+
+test "fits the radius to the centers, and not to the surface" with scenarios {
+  stdout = """
+    5 stones over 90° (first center to last), at a radius of 9.490 mm
+    Gap: 0.202 mm (minimum 0.200 mm)
+
+    Stone  Diameter   Angle   Along  To next
+        1     3.000   0.000   0.000    3.638
+        2     3.500  20.961   3.658    4.165
+        3     4.000  45.000   7.854    4.165
+        4     3.500  69.039  12.050    3.638
+        5     3.000  90.000  15.708        -
+
+    Angles are in degrees, and lengths in mm.
+    Along: around the surface, at a radius of 10.000 mm, from the mark of stone 1.
+    To next: straight from mark to mark on that surface.
+
+    """
+  with_tool(() => {
+    expect run_command("-r fit -a 90 -m 0.2 -s 10 3 3.5 4 3.5 3") == CommandResult { stdout }
+  })
+}
+
+test "a refusal and its offers go by the circle of centers, whatever the surface" with scenarios {
+  with_tool(() => {
+    expect run_command("-r 9.5 -a 120 -m 0.6 -s 10 2 2.5 3 3.5 3 2.5 2")
+      == refused("the gap would be 0.548 mm, which is 0.052 mm short of the 0.600 mm minimum", [
+        "try --arc 121.9",
+        "or try --radius 9.65",
+      ])
+  })
+}
+
+test "the surface is read and written like the radius" with scenarios {
+  with_tool(() => {
+    for (given, written) in [("1", "1.000"), ("1e6", "1000000.000"), ("10.12345678", "10.123457")] {
+      expect run_command("-r 9.5 -a 120 -m 0.2 -s {given} 2 3 2").stdout.lines()[9]
+        == "Along: around the surface, at a radius of {written} mm, from the mark of stone 1."
+    }
+  })
+}
+
+test "a surface that isn't a number from 1 to 1000000 is rejected" with scenarios {
+  with_tool(() => {
+    for word in "fit nan inf".words() {
+      expect run_command("-r 9.5 -a 120 -m 0.2 -s {word} 2 3 2")
+        == rejected("--surface has to be a number, such as 0.5 or 1e-8")
+    }
+
+    for word in "0.9 0.999999 0 -10 1000000.000001".words() {
+      expect run_command("-r 9.5 -a 120 -m 0.2 --surface {word} 2 3 2")
+        == rejected("--surface: has to be from 1 to 1000000 mm")
+    }
+  })
+}
+
 test "only one value can be fit, and only the radius or the arc" with scenarios {
   not_a_number = "has to be a number, such as 0.5 or 1e-8"
   with_tool(() => {

@@ -114,17 +114,31 @@ fn seat_table(layout: Layout) -> Text {
   unicode.format_table(seat_rows(layout), [:right, :right, :right, :right, :right])
 }
 
+// Says where the distances are measured.
+fn distance_key(request: Request, layout: Layout) -> Text {
+  closing = if request.is_full_circle() { ", and from the last to stone 1" } else { "" }
+  if layout.surface is some(radius) {
+    """
+      Along: around the surface, at a radius of {figure(radius)} mm, from the mark of stone 1.
+      To next: straight from mark to mark on that surface{closing}.
+      """
+  } else {
+    """
+      Along: around the circle of centers, from the center of stone 1.
+      To next: straight from center to center{closing}.
+      """
+  }
+}
+
 pub fn describe_layout(request: Request, layout: Layout) -> Text {
   claim result.starts_with("{heading(request, layout)}\n\n{seat_table(layout)}\n")
 
-  closing = if request.is_full_circle() { ", and from the last to stone 1" } else { "" }
   """
     {heading(request, layout)}
 
     {seat_table(layout)}
     Angles are in degrees, and lengths in mm.
-    Along: around the circle of centers, from the center of stone 1.
-    To next: straight from center to center{closing}.
+    {distance_key(request, layout)}
 
     """
 }

@@ -33,6 +33,7 @@ expect_text out usage
 expect_text out 'or fit for the smallest'
 expect_text out 'or fit for the shortest'
 expect_text out 'A refusal offers'
+expect_text out '-s, --surface MM'
 
 if [ -w /dev/full ]; then
   expect_exit 3 sh -c '"$PROGRAM" --radius 10 --min-metal 0.2 3 3 > /dev/full'
