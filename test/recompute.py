@@ -17,18 +17,21 @@ RESOLUTION = 1e-6
 
 
 class Ring:
-    def __init__(self, diameters, radius, arc, min_metal):
+    def __init__(self, diameters, radius, arc, min_metal, surface=None):
         self.diameters, self.radius, self.arc, self.min_metal = diameters, radius, arc, min_metal
+        self.surface = surface
         self.neighbors = [(i, i + 1) for i in range(len(diameters) - 1)]
         if arc == 360:
             self.neighbors.append((len(diameters) - 1, 0))
 
     def arguments(self):
         options = ["--radius", self.radius, "--arc", self.arc, "--min-metal", self.min_metal]
+        options += ["--surface", self.surface] if self.surface else []
         return [str(word) for word in options + self.diameters]
 
-    def resized(self, radius=None, arc=None):
-        return Ring(self.diameters, radius or self.radius, arc or self.arc, self.min_metal)
+    def resized(self, radius=None, arc=None, surface=None):
+        return Ring(self.diameters, radius or self.radius, arc or self.arc, self.min_metal,
+                    surface or self.surface)
 
     def reach(self, i, j):
         return (self.diameters[i] + self.diameters[j]) / 2
@@ -78,22 +81,28 @@ class Ring:
         return self.thinnest_wall(self.walk(self.solve(enough))) >= enough
 
 
+def table_rows(output):
+    return [line.split() for line in output.splitlines() if re.match(r" *\d+ +\d", line)]
+
+
 def check_layout(ring, output):
-    rows = [line.split() for line in output.splitlines() if re.match(r" *\d+ +\d", line)]
+    rows = table_rows(output)
     assert [(int(row[0]), float(row[1])) for row in rows] == list(enumerate(ring.diameters, 1))
 
     degrees = [float(row[2]) for row in rows]
     assert degrees[0] == 0 and degrees == sorted(degrees) and degrees[-1] < 360
     assert ring.arc == 360 or abs(degrees[-1] - ring.arc) <= 0.0005 + 1e-9
 
+    # A seat is drilled along the ring's radius, so it has its mark's angle.
+    marked = ring.surface or ring.radius
     by_angle = [math.radians(angle) for angle in degrees]
-    by_along = [float(row[3]) / ring.radius for row in rows]
-    steps = [2 * math.asin(min(float(row[4]) / (2 * ring.radius), 1)) for row in rows[:-1]]
+    by_along = [float(row[3]) / marked for row in rows]
+    steps = [2 * math.asin(min(float(row[4]) / (2 * marked), 1)) for row in rows[:-1]]
     by_stepping = list(itertools.accumulate(steps, initial=0))
     gaps = [float(re.search(r"Gap: (\S+)", output)[1])]
     assert gaps[0] >= ring.min_metal
     for i, j in ring.neighbors:
-        by_chord = float(rows[i][4]) - ring.reach(i, j)
+        by_chord = float(rows[i][4]) * (ring.radius / marked) - ring.reach(i, j)
         gaps += [ring.metal(by_angle, i, j), ring.metal(by_along, i, j), by_chord]
     assert max(gaps) - min(gaps) <= 0.01
 
@@ -248,6 +257,39 @@ def check_sizes(ring):
     return "shorter" if step < own else "longer"
 
 
+def check_surface(ring, surface):
+    """Checks that a surface changes only the distances. Returns whether they got extra places."""
+    marked = ring.resized(surface=surface)
+    for sizes in [{"radius": "fit"}, {"arc": "fit"}, {}]:
+        plain, (code, output, error) = answer(ring.resized(**sizes)), answer(marked.resized(**sizes))
+        rows = table_rows(output)
+        assert (code, error) == (plain[0], plain[2]), marked.arguments()
+        assert output.splitlines()[:2] == plain[1].splitlines()[:2], marked.arguments()
+        assert [row[:3] for row in rows] == [row[:3] for row in table_rows(plain[1])]
+    if check(marked) != "layout":
+        return "refusal"
+
+    gap = ring.solve(ring.min_metal - RESOLUTION)
+    for i, j in ring.neighbors:
+        chord = (ring.reach(i, j) + gap) * surface / ring.radius
+        assert abs(float(rows[i][4]) - chord) <= 0.0005 + 1e-7, marked.arguments()
+
+    # This model's angle across all but 180° is too rough to compare with.
+    if gap < ring.largest_gap() - ring.radius * 1e-6:
+        for row, radians in zip(rows, ring.walk(gap)):
+            assert abs(float(row[3]) - surface * radians) <= 0.0005 + 1e-7, marked.arguments()
+    places = max(len(cell.partition(".")[2]) for cell in rows[0][3:])
+    return "three places" if places == 3 else "more places"
+
+
+def check_random_surface(rng):
+    ring = random_ring(rng)
+    near = round(max(1, ring.radius * rng.uniform(0.7, 1.3)), 4)
+    surface = rng.choice([near, near, 1, 1_000_000, round(10 ** rng.uniform(0, 6), 6)])
+    check_at_the_limit(ring.resized(surface=surface))
+    return check_surface(ring, surface)
+
+
 def seconds_for(ring, code):
     """Returns the processor time of one run, which a busy machine doesn't add to."""
     before = resource.getrusage(resource.RUSAGE_CHILDREN)
@@ -266,12 +308,16 @@ assert set(limits) == {None, "thin gap", "thin wall"} and min(limits.values()) >
 sizes = Counter(check_sizes(random_ring(rng)) for _ in range(500))
 assert len(sizes) == 4 and min(sizes.values()) >= 10, sizes
 
+surfaces = Counter(check_random_surface(rng) for _ in range(600))
+assert len(surfaces) == 3 and min(surfaces.values()) >= 50, surfaces
+
 many_stones = [1 + i % 7 / 2 for i in range(10_000)]
 assert check(Ring(many_stones, 5000, 360, 0.2)) == "layout"
 assert check(Ring(many_stones, 1_000_000, 359, 0.2)) == "layout"
+assert check(Ring(many_stones, 1_000_000, 360, 0.2, surface=1)) == "layout"
 
 for radius, arc, code in [("fit", 360, 0), ("fit", 359.9, 0), ("fit", 0.2, 0), (500, "fit", 0),
                           (400, "fit", 1), (500, 300, 1), (500, 359.9, 1)]:
     assert seconds_for(Ring(many_stones[:1000], radius, arc, 0.2), code) < 2, (radius, arc)
 
-print(dict(kinds), dict(limits), dict(sizes))
+print(dict(kinds), dict(limits), dict(sizes), dict(surfaces))
