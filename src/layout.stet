@@ -160,7 +160,18 @@ fn rounded_surface_step(chord: F64, places: Int) -> Distance {
 fn rounded_steps(radius: Length, surface: Length, chords: [F64], places: Int) -> List<Distance> {
   if surface == radius { return chords.map(chord => rounded_step(chord, places)) }
 
-  chords.map(chord => rounded_surface_step(chord * F64(surface) / F64(radius), places))
+  // A tiny surface can magnify even the last place enough for a long run of steps to thin a wall.
+  // So with no place left to add, each short step makes up what was rounded off the one before.
+  var steps = List<Distance>(), owed = 0.0
+  for chord in chords {
+    makes_up = places == Distance.places and chord <= F64(radius)
+    wanted = chord * F64(surface) / F64(radius) + if makes_up { owed } else { 0.0 }
+    step = rounded_surface_step(wanted, places)
+    if makes_up { owed = wanted - F64(step) }
+    steps.push(step)
+  }
+
+  steps
 }
 
 // Returns true if each step leaves the gap, and enough metal, when it's taken by itself.

@@ -272,6 +272,16 @@ test "a small surface gets more places where its rounding would make the gaps un
   expect seats.filter_map(seat => seat.to_next) == [0.05235, 0.05235]
 }
 
+test "a long run of steps keeps the minimum, on a surface that's a millionth of the circle" {
+  // The end stones just touch. Rounding every step down would overlap them by over 0.001 mm.
+  var diameters: List<Length> = List.filled(3002, 1)
+  diameters[0] = 900_000
+  diameters[3001] = 900_000
+  request = Request { diameters, radius: 900_000, arc: 60, min_metal: 0 }
+  stones = walls.set_by_stepping(request, 1, plan(request, 1).seats.map(seat => seat.to_next))
+  expect walls.metal_between(stones[0], stones[3001]) >= -0.001
+}
+
 test "any surface gives the same gap, angles or refusal" (request: Request, drawn: Surface) {
   surface: Surface = each(drawn, 1, 1_000_000)
   plain = plan(request) catch reason {
