@@ -297,6 +297,15 @@ pub fn plan(request: Request, surface: Surface? = none) -> Layout {
 
   claim if accepts(request) returns is_accepted { succeeds == is_accepted }
 
+  // The surface has no part in the gap or the angles.
+  claim if succeeds {
+    solver.solve(request) returns solution
+      and result.gap == stated_gap(solution.gap, request.min_metal)
+      and result.seats.map(seat => seat.angle) == mark_angles(request, solution)
+  }
+
+  claim if succeeds { result.surface == surface }
+
   // Each stone gets one seat, in order.
   claim if succeeds {
     result.seats.size == request.diameters.size and every stone in 0..result.seats.size {
@@ -433,4 +442,11 @@ pub fn plan(request: Request, surface: Surface? = none) -> Layout {
   }
 
   Layout { gap, seats, surface }
+}
+
+pub proof fn surface_moves_no_stone(request: Request, surface: Surface) {
+  claim if plan(request) returns plain and plan(request, surface) returns marked {
+    marked.gap == plain.gap
+      and marked.seats.map(seat => seat.angle) == plain.seats.map(seat => seat.angle)
+  }
 }

@@ -118,6 +118,10 @@ fn Options.request(self) -> Request? {
   typed
 }
 
+pub proof fn surface_changes_no_fit(options: Options) {
+  claim options.request() == Options { ..options, surface: none }.request()
+}
+
 fn Options.marked_surface(self) -> Surface? {
   claim match @surface {
     some(given) => result is some(radius) and is_nearest(radius, given)

@@ -176,8 +176,12 @@ pub fn arc_length(radius: Length, angle: Degrees) -> Mm {
 // Angle and Along are within 0.001 mm of each other, on the surface or on the circle of centers,
 // whichever is smaller. The larger circle magnifies the rounding of one of them.
 pub spec fn marks_one_place(radius: Length, surface: Length, seat: Seat) -> Bool {
-  apart = (seat.along - as_distance(arc_length(surface, seat.angle))).abs()
-  if surface <= radius { apart <= 0.001 } else { F64(apart) * F64(radius) / F64(surface) <= 0.001 }
+  apart = seat.along.checked_sub(as_distance(arc_length(surface, seat.angle))) else return false
+  if surface <= radius {
+    -0.001 <= apart <= 0.001
+  } else {
+    F64(apart.abs()) * F64(radius) / F64(surface) <= 0.001
+  }
 }
 
 fn along_matches_angle(radius: Length, surface: Length, seat: Seat) -> Bool {
