@@ -21,9 +21,30 @@ Build it with `stet build -o tmp/ring-spacer`. Give it the radius of the circle 
     Along: around the circle of centers, from the center of stone 1.
     To next: straight from center to center.
 
-**A partial arc runs from the first stone's center to the last one's,** so half of each end stone lies outside it. Leave out `--arc`, or give 360, for a full circle, which has one more gap from the last stone back to the first. Set dividers by "To next", or measure with a tape by "Along". Both are on the circle of centers, so if you mark a surface at another radius, use the angles.
+**A partial arc runs from the first stone's center to the last one's,** so half of each end stone lies outside it. Leave out `--arc`, or give 360, for a full circle, which has one more gap from the last stone back to the first. Set dividers by "To next", or measure with a tape by "Along". Both are on the circle of centers, unless you give `--surface`.
 
 Walking dividers from seat to seat adds up the rounding of "To next", so it gets more places where that would move a seat or change a gap by over 0.005 mm. Your own errors add up too, so with many stones, or two that are nearly opposite, it's easier to mark by "Along" or the angles.
+
+**Give `--surface` (or `-s`) for the distances on the band's surface.** It's the radius of the surface that you mark, from 1 to 1,000,000, and can be larger or smaller than `--radius`. Each mark is at its stone's angle, so drill along the ring's radius there.
+
+    $ tmp/ring-spacer --radius 9.5 --arc 120 --min-metal 0.2 --surface 10 2 2.5 3 3.5 3 2.5 2
+    7 stones over 120° (first center to last), at a radius of 9.500 mm
+    Gap: 0.549 mm (minimum 0.200 mm)
+
+    Stone  Diameter    Angle   Along  To next
+        1     2.000    0.000   0.000    2.946
+        2     2.500   16.940   2.957    3.472
+        3     3.000   36.935   6.446    3.998
+        4     3.500   60.000  10.472    3.998
+        5     3.000   83.065  14.498    3.472
+        6     2.500  103.060  17.987    2.946
+        7     2.000  120.000  20.944        -
+
+    Angles are in degrees, and lengths in mm.
+    Along: around the surface, at a radius of 10.000 mm, from the mark of stone 1.
+    To next: straight from mark to mark on that surface.
+
+The gap, the angles, fitted sizes, shortfalls and offers still go by the circle of centers. The distances are to the nearest 0.001 mm, and get more places where that would make the gaps unequal, thin a wall or walk dividers off a seat. That's likelier on a surface well inside the circle of centers, which magnifies every error in a mark, including your own.
 
 If the metal would be too thin between any two stones, including the two ends of an arc that nearly closes, it prints no marks:
 
@@ -45,7 +66,7 @@ It also refuses if two neighbors would have to be more than half the circle apar
     8 stones around a full circle, at a radius of 4.200 mm
     ...
 
-Arcs are found in steps of 0.1°, from 0.1 to 359.9. If none is accepted, you get the full circle's layout or refusal. Radii are found in steps of 0.01 mm, from 0.01 to 1,000,000, for a partial arc or a full circle. If none is accepted, that's all it says:
+Arcs are found in steps of 0.1°, from 0.1 to 359.9. If none is accepted, you get the full circle's layout or refusal. So a refused `--arc fit` offers the smallest radius for a full circle, even where an open arc could take a smaller one. Radii are found in steps of 0.01 mm, from 0.01 to 1,000,000, for a partial arc or a full circle. If none is accepted, that's all it says:
 
     $ tmp/ring-spacer --radius fit --arc 270 --min-metal 0.2 2 2
     ring-spacer: refused: no radius fits these stones over this arc
@@ -63,21 +84,23 @@ The claims are about runs that finish. That the program doesn't crash is only te
 - A refusal for a thin gap has the solver's gap, and one for a thin wall has the thinnest wall and its two stones, each rounded down by less than 0.001 mm. One for stones that don't fit has the gap at which two of them would share a center or be opposite each other. In all three the shortfall is above zero, and is the minimum less the metal that's reported.
 - The text that's printed is the layout for the numbers on the command line, with any `fit` replaced by the size that was found, and is printed once. So all that's proved or checked of a typed layout goes for a fitted one. A refused request prints no layout, and gets its own message and exit code 1.
 - A size that's found, for `fit` or for an offer, is accepted, and one step smaller isn't. For an offered arc, the next step toward yours isn't, unless that step passes yours. A full circle gets no arc offer.
+- The surface changes neither the gap, an angle, a fitted size nor whether a request is accepted. Offers are worked out without it.
 - If no radius is found, then 1,000,000 mm is refused too.
 - The heading's count and lengths, each stone's row, and a refusal's stones, metal and shortfall have the numbers that were worked out, with no digit lost.
 
-**Checked on every run,** with a proof that no layout skips the checks. If one failed, the program would crash and print no marks.
+**Checked on every run,** with a proof that no layout skips the checks. If one failed, the program would crash and print no marks. With `--surface`, Along and To next are laid out on that surface, and the gaps, walls and seats that they give are measured on the circle of centers.
 - Each gap, including the one that closes a circle, is within 0.005 mm of the stated gap, whether it's worked out from Angle, from Along or from its own To next. So any two agree to within 0.01 mm.
 - On a circle up to a meter across, walking dividers from the first seat to the last gives such gaps too, and lands within 0.005 mm of each Angle.
 - By Angle, every two stones have at least the minimum metal between them.
 - By Along, or by walking dividers from the first seat to the last, every two stones have at least the minimum less 0.001 mm. So do two neighbors by their own To next.
-- The seats start at 0° and go forward, less than once around. On a partial arc the last is within 0.001° and 0.001 mm of the end. Angle and Along mark the same place to within 0.001 mm.
+- The seats start at 0° and go forward, less than once around. On a partial arc the last is within 0.001° and 0.001 mm of the end. Angle and Along mark the same place to within 0.001 mm, measured on the surface or the circle of centers, whichever is smaller.
 
 **Only tested:**
 - The trigonometry. The prover knows nothing about sines, so it isn't proved that a larger gap takes up a larger angle, that the stones are placed rightly from the gap or from the marks, or that a wall is measured rightly. Whether a wall deserves its refusal rests on those.
 - That the search misses no accepted size, and that an offered arc is the nearest. The search skips sizes on the strength of the geometry: it takes the accepted arcs to be one run, and a radius that's plainly too small to rule out every smaller one. Given that, it's proved to find the smallest size, if there is one.
+- That a distance on a surface is rounded to the nearest 0.001 mm when it has three places.
 - That the offers are printed as they were found, and read back as the same sizes.
 - What Stet's libraries do: parsing the command line, reading the arc from a float and writing it in the heading, lining up the table's columns, and escaping a message.
 - The wording around the numbers, and the key below the table.
 
-The tests use figures with known answers and generated rings. test/recompute.py shares no code with the program, and works out 1,500 random rings again from the built program's output. It tries about 1,000 more with the minimum right at their thinnest wall, and just past it. For 500 more it types each fitted or offered size back in, and it times fits and refusals of 1,000 stones, which take about 0.1 s. On small rings, the searches are compared with trying every arc, and every radius up to 20 mm.
+The tests use figures with known answers and generated rings. test/recompute.py shares no code with the program, and works out 1,500 random rings again from the built program's output. It tries about 1,000 more with the minimum right at their thinnest wall, and just past it. For 500 more it types each fitted or offered size back in, and it times fits and refusals of 1,000 stones, which take about 0.1 s. It gives 600 more a surface, works their marks out again, and compares each answer with the one for no surface. On small rings, the searches are compared with trying every arc, and every radius up to 20 mm.
