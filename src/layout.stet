@@ -117,6 +117,7 @@ fn mark_alongs(
     request.min_metal - 0.001,
   )
 
+  // An Mm is fine enough on the circle of centers, but not on every surface.
   exact = solution.angles.map(angle => {
     along = F64(surface) * angle.to_radians()
     if surface == request.radius { as_distance(nearest_mm(along)) } else { nearest_distance(along) }
