@@ -74,33 +74,35 @@ Arcs are found in steps of 0.1°, from 0.1 to 359.9. If none is accepted, you ge
 It exits with 0 for a layout, 1 for a refusal, 2 for a wrong command line and 3 if the layout couldn't be written.
 
 ## How sure it is
-The claims are about runs that finish. That the program doesn't crash is only tested.
+The proofs are about runs that finish. That the program doesn't crash is only tested.
 
 **Proved:**
 - Each stone gets one seat, in the order given.
-- A request gets its layout if the solver finds a gap, and that gap and every other wall measure at least the minimum, to the nearest 0.000001 mm. Exactly the minimum is enough. Otherwise it's refused.
-- The stated gap is within 0.0005 mm of the solver's, and is never less than the minimum.
-- The solver gives up only if the stones overrun the arc or the circle with two of them on one center, or stop short with two of them opposite each other. Otherwise its gap is within 0.00000052 mm of where the stones' angles, added up in floats, reach the end of the arc.
-- A refusal for a thin gap has the solver's gap, and one for a thin wall has the thinnest wall and its two stones, each rounded down by less than 0.001 mm. One for stones that don't fit has the gap at which two of them would share a center or be opposite each other. In all three the shortfall is above zero, and is the minimum less the metal that's reported.
-- The text that's printed is the layout for the numbers on the command line, with any `fit` replaced by the size that was found, and is printed once. So all that's proved or checked of a typed layout goes for a fitted one. A refused request prints no layout, and gets its own message and exit code 1.
-- A size that's found, for `fit` or for an offer, is accepted, and one step smaller isn't. For an offered arc, the next step toward yours isn't, unless that step passes yours. A full circle gets no arc offer.
-- The surface changes neither the gap, an angle, a fitted size nor whether a request is accepted. Offers are worked out without it.
-- If no radius is found, then 1,000,000 mm is refused too.
-- The heading's count and lengths, each stone's row, and a refusal's stones, metal and shortfall have the numbers that were worked out, with no digit lost.
+- You get a layout if a gap is found that fills the arc, and that gap and every other wall measure at least the minimum, to the nearest 0.000001 mm. Exactly the minimum is enough. Otherwise you're refused.
+- A gap is found unless the stones are too crowded even with two of them on one center, or fall short of the arc even with two of them opposite each other. It's within 0.000001 mm of the gap at which the stones' angles, as the program works them out, add up to the arc.
+- The printed gap is within 0.0005 mm of the one that was found, and is never less than the minimum.
+- A refusal for thin metal gives the gap, or else the thinnest wall and its two stones, rounded down by less than 0.001 mm. If the stones don't fit at all, it gives the gap at which two of them would share a center or be opposite each other. The shortfall is the minimum less that figure, and is above zero.
+- A layout is printed once, and is the one for the numbers that you typed. A refusal prints no layout, and gets its own message and exit code 1.
+- A fitted layout keeps every promise here that a typed one does.
+- A fitted size or an offered radius is accepted, and one step smaller isn't. If no radius is found, then 1,000,000 mm is refused too.
+- An offered arc is accepted, and the next step toward yours isn't, unless that step passes yours. A full circle gets no arc offer.
+- The surface doesn't change the gap, an angle, a fitted size or whether you're refused. Offers are worked out without it.
+- No digit is lost in printing the heading's count and lengths, each stone's row, or a refusal's stones, metal and shortfall.
 
 **Checked on every run,** with a proof that no layout skips the checks. If one failed, the program would crash and print no marks. With `--surface`, Along and To next are laid out on that surface, and the gaps, walls and seats that they give are measured on the circle of centers.
-- Each gap, including the one that closes a circle, is within 0.005 mm of the stated gap, whether it's worked out from Angle, from Along or from its own To next. So any two agree to within 0.01 mm.
+- Each gap, including the one that closes a circle, is within 0.005 mm of the printed gap, whether it's worked out from Angle, from Along or from its own To next. So any two agree to within 0.01 mm.
 - On a circle up to a meter across, walking dividers from the first seat to the last gives such gaps too, and lands within 0.005 mm of each Angle.
 - By Angle, every two stones have at least the minimum metal between them.
 - By Along, or by walking dividers from the first seat to the last, every two stones have at least the minimum less 0.001 mm. So do two neighbors by their own To next.
-- The seats start at 0° and go forward, less than once around. On a partial arc the last is within 0.001° and 0.001 mm of the end. Angle and Along mark the same place to within 0.001 mm, measured on the surface or the circle of centers, whichever is smaller.
+- The seats start at 0° and go forward, less than once around. On a partial arc, the last Angle is within 0.001° and 0.001 mm of the end.
+- Angle and Along mark the same place to within 0.001 mm. That's measured on the surface or the circle of centers, whichever is smaller.
 
 **Only tested:**
-- The trigonometry. The prover knows nothing about sines, so it isn't proved that a larger gap takes up a larger angle, that the stones are placed rightly from the gap or from the marks, or that a wall is measured rightly. Whether a wall deserves its refusal rests on those.
-- That the search misses no accepted size, and that an offered arc is the nearest. The search skips sizes on the strength of the geometry: it takes the accepted arcs to be one run, and a radius that's plainly too small to rule out every smaller one. Given that, it's proved to find the smallest size, if there is one.
-- That a distance on a surface is rounded to the nearest 0.001 mm when it has three places.
-- That the offers are printed as they were found, and read back as the same sizes.
-- What Stet's libraries do: parsing the command line, reading the arc from a float and writing it in the heading, lining up the table's columns, and escaping a message.
-- The wording around the numbers, and the key below the table.
+- The geometry, which the proofs and checks above rely on to measure every gap and wall. It isn't proved that a larger gap takes up a larger angle, that the stones are placed rightly from the gap or from the marks, that distances are scaled rightly between the surface and the circle of centers, or that a wall is measured rightly.
+- That the search misses no accepted size, and that an offered arc is the nearest. The search skips sizes by assuming that the accepted arcs have no holes between them, and that a radius that's plainly too small rules out every smaller one. If those hold, it's proved to find the smallest size.
+- That a fit or an offer leaves the rest of your command as it was, and that an offer is printed as it was found and reads back as the same size.
+- That Along and To next are rounded to the nearest 0.001 mm when they have three places.
+- What Stet's libraries do: parsing the command line, reading the arc and writing it in the heading, lining up the table's columns, and escaping a message.
+- The wording around the numbers, and the key below the table, including the surface's radius there.
 
 The tests use figures with known answers and generated rings. test/recompute.py shares no code with the program, and works out 1,500 random rings again from the built program's output. It tries about 1,000 more with the minimum right at their thinnest wall, and just past it. For 500 more it types each fitted or offered size back in, and it times fits and refusals of 1,000 stones, which take about 0.1 s. It gives 600 more a surface, works their marks out again, and compares each answer with the one for no surface. On small rings, the searches are compared with trying every arc, and every radius up to 20 mm.
