@@ -5,8 +5,8 @@
 
 Tried on the built program:
 - The 16 given cases, and odd arguments: `nan`, `inf`, `-0`, `2,5`, `10mm`, an empty, missing or repeated `--surface`, each end of its range, and an arc a hair under 360°.
-- Over 70,000 random rings, with radii from 0.00001 to 1,000,000 mm and up to 600 stones. Most had a surface, and the minimum right at the thinnest wall. Another 290,000 runs closed in on the smallest accepted radius, where a step can be all but 180°. None crashed, and every layout kept its gaps equal and its walls thick enough.
-- 6,400 rings against a 50-digit model, most with a step of nearly 180°. Each was accepted at its thinnest wall and refused 0.000002 mm above it, and every distance on the surface was within 0.0005 mm.
+- Over 70,000 random rings, with radii from 0.00001 to 1,000,000 mm and up to 600 stones. Most had a surface, and many had the minimum right at the thinnest wall. Another 290,000 runs closed in on the smallest accepted radius, where a step can be all but 180°. None crashed, and every layout kept its gaps equal and its walls thick enough.
+- 6,400 rings against a 50-digit model, most with a step of nearly 180°. Each was accepted with the minimum at its thinnest wall, or for some at 0.2 mm, and refused 0.000002 mm above that wall, and every distance on the surface was within 0.0005 mm.
 - Fits and offers for 1,100 rings of very unequal stones, typed back in and compared with a scan of sizes. No accepted size was missed.
 - Many stones: 5,000 take up to 3 s to fit or refuse, and 20,000 up to 20 s.
 
