@@ -3,9 +3,9 @@ import server/scenarios { CommandResult, run_command }
 
 fn with_tool(scene: fn()) { scenarios.run(main, autostart: false, scene) }
 
-fn refused(reason: Str, offers: [Str] = []) -> CommandResult {
-  offer_lines = offers.map(offer => "ring-spacer: {offer}\n").join("")
-  CommandResult { exit_code: 1, stderr: "ring-spacer: refused: {reason}\n{offer_lines}" }
+fn refused(reason: Str, later_lines: [Str] = []) -> CommandResult {
+  rest = later_lines.map(line => "ring-spacer: {line}\n").join("")
+  CommandResult { exit_code: 1, stderr: "ring-spacer: refused: {reason}\n{rest}" }
 }
 
 fn rejected(reason: Str) -> CommandResult {
@@ -102,6 +102,28 @@ test "a refusal says how far short the metal falls, and prints no marks" with sc
           + "than 180° apart, so add a stone or shorten the arc",
         ["try --arc 180.0"],
       )
+  })
+}
+
+test "a thin gap doesn't hide end stones that overlap" with scenarios {
+  with_tool(() => {
+    expect run_command("-r 9 -a 359 -m 0.3{" 3".repeat(19)}")
+      == refused("the gap would be 0.117 mm, which is 0.183 mm short of the 0.300 mm minimum", [
+        "also, the metal between stones 1 and 19 would be -2.843 mm (the stones overlap), "
+          + "which is 3.143 mm short of the 0.300 mm minimum",
+        "try --radius 189.08",
+      ])
+  })
+}
+
+test "a thin gap doesn't hide a thinner wall between graduated stones" with scenarios {
+  with_tool(() => {
+    expect run_command("-r 4.3 -a 330 -m 0.2 4 3.5 3 2.5 2 2.5 3 3.5 4").stderr.lines()[1]
+      == "ring-spacer: also, the metal between stones 1 and 9 would be -1.775 mm (the stones "
+        + "overlap), which is 1.975 mm short of the 0.200 mm minimum"
+    expect run_command("-r 3.2 -a 140 -m 0.3 6 1 6").stderr.lines()[1]
+      == "ring-spacer: also, the metal between stones 1 and 3 would be 0.014 mm, "
+        + "which is 0.286 mm short of the 0.300 mm minimum"
   })
 }
 
