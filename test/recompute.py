@@ -118,6 +118,12 @@ def check_layout(ring, output):
         assert metal >= ring.min_metal - 0.001 - RESOLUTION
 
 
+def check_worst_shortfall(ring, radians, message):
+    """Checks that the message says how far short the thinnest metal of all falls."""
+    metal = ring.min_metal - max(map(float, re.findall(r"(\S+) mm short", message)))
+    assert metal - RESOLUTION <= ring.thinnest_wall(radians) < metal + 0.001
+
+
 def check_refusal(ring, message):
     """Checks that the refusal is deserved and its shortfall is right, and returns its kind."""
     if "180° apart" in message:
@@ -136,6 +142,7 @@ def check_refusal(ring, message):
         assert not ring.has_room_for(ring.min_metal + 1e-9)
         assert not ring.has_room_for(metal + 0.001 + RESOLUTION)
         assert ring.has_room_for(metal - RESOLUTION)
+        check_worst_shortfall(ring, ring.walk(ring.solve(metal - RESOLUTION)), message)
         return "thin gap"
 
     radians = ring.walk(ring.solve(ring.min_metal - RESOLUTION))
@@ -143,6 +150,7 @@ def check_refusal(ring, message):
     wall = ring.metal(radians, i, j)
     assert wall < ring.min_metal and wall <= ring.thinnest_wall(radians) + RESOLUTION
     assert metal - RESOLUTION <= wall < metal + 0.001
+    check_worst_shortfall(ring, radians, message)
     return "thin wall"
 
 
