@@ -6,7 +6,7 @@
 ## Rules that must always hold
 1. When I work the gaps out again from the printed positions, they agree to within 0.01 mm, including the one that closes a full circle. That goes for Angle, for Along, and, on a circle up to a meter across, for dividers that are walked by To next.
 2. I'm never given a layout that leaves less metal between any two stones than I asked for, whether or not they're neighbors. Only a mark by distance may leave less, by up to 0.001 mm.
-3. When the gap or another wall is too thin, I'm told how far short it falls.
+3. When the gap or another wall is too thin, I'm told how far short it falls. If a gap fills the arc, that includes the thinnest metal between any two stones.
 4. Every stone gets one seat, in the order that I gave, and together they fill the arc.
 5. A layout whose gap is enough isn't refused for its gap, even if that's exactly the minimum. The same goes for any other wall.
 6. A size that the program finds or offers is accepted when I type it back in, just as it's printed.
@@ -22,7 +22,7 @@
 - `--surface` is a radius from 1 to 1,000,000 mm, and can't be `fit`. Along and To next are measured on it, from the angles before they're rounded. A surface at the centers' own radius gives the same table as none.
 - Angles have three places, and more if rounding would move a seat by over 0.00025 mm or take a wall below the minimum.
 - A refusal rounds the metal down to 0.001 mm, so its gap can read 0.001 mm less than a layout's.
-- A thin gap is reported first. If the gap is enough, the thinnest other wall is reported, with its two stones. Both are judged before the marks are rounded.
+- A thin gap is reported first. The thinnest other wall follows it, with its two stones, if its printed figure is less than the gap's. If the gap is enough, that wall is reported alone. Of tied walls, any one will do. Gaps and walls are judged before the marks are rounded.
 - If the stones are so crowded that no gap fills the arc, even a negative one, the refusal gives the least that it falls short by.
 - `fit` takes the smallest accepted arc, in steps of 0.1° up to 359.9, or the smallest accepted radius, in steps of 0.01 mm up to 1,000,000. Only one of them can be `fit`. With no arc, the answer is the full circle's, and so is the radius that it offers. With no radius, it's a refusal that offers nothing.
 - Any other refusal offers the accepted arc that's nearest to mine, except for a full circle, and then the smallest accepted radius. Each keeps the rest of my command, and is left out if there's no such size.

@@ -24,6 +24,9 @@ pub type Refusal =
 // How much metal there would be, which is negative for an overlap, and how much more is needed.
 pub data Shortfall { metal: Mm, missing: Mm }
 
+// Two stones that aren't neighbors, and fall further short than a gap that's too thin itself.
+pub data WorseWall { stone: Size, other: Size, shortfall: Shortfall }
+
 // From one center to the next, in mm.
 type Step = Decimal(9)
 
@@ -272,6 +275,32 @@ pub fn refusal(request: Request) -> Refusal? {
 
   _ = accepted_solution(request) catch reason { return reason }
   none
+}
+
+// If the gap is too thin, returns the thinnest other wall, so long as that reads as thinner still.
+// It isn't part of the Refusal, so that a search can reject a thin gap without trying every pair.
+pub fn worse_wall(request: Request) -> WorseWall? {
+  claim if solver.solve(request) fails _ { result is none }
+  claim if solver.solve(request) returns solution {
+    if solution.gap < request.min_metal
+        and walls.thinnest_besides_gaps(request, solved_stones(request, solution)) is some(wall)
+        and wall.metal < shortfall(request, solution.gap).metal {
+      result is some(worse)
+        and (worse.stone, worse.other) == (wall.stone, wall.other)
+        and 0 <= wall.metal - worse.shortfall.metal < 0.001
+        and worse.shortfall.metal + worse.shortfall.missing == request.min_metal
+    } else {
+      result is none
+    }
+  }
+
+  solution = solver.solve(request) catch _ { return none }
+  if solution.gap >= request.min_metal { return none }
+
+  wall = try walls.thinnest_besides_gaps(request, solved_stones(request, solution))
+  short = shortfall(request, wall.metal)
+  if short.metal >= shortfall(request, solution.gap).metal { return none }
+  WorseWall { stone: wall.stone, other: wall.other, shortfall: short }
 }
 
 // This is quicker than `refusal`, since it stops at the first wall that's too thin.

@@ -303,3 +303,36 @@ test "a surface on the circle of centers gives the same marks as none" (request:
   plain = plan(request) catch _ { return }
   expect plan(request, surface).seats == plain.seats
 }
+
+test "a wall is only worse than a thin gap if it reads as less" {
+  // The centers make a hexagon with sides of 10 mm, and the gap is 0.1005 mm.
+  request = Request { diameters: List.filled(6, 9.8995), radius: 10, arc: 300, min_metal: 0.2 }
+  expect worse_wall(request) is none
+
+  // The ends have 0.1002 mm between them, and then 0.0999 mm.
+  expect worse_wall(Request { ..request, arc: 300.002 }) is none
+  expect worse_wall(Request { ..request, arc: 300.004 })
+    == WorseWall { stone: 0, other: 5, shortfall: Shortfall { metal: 0.099, missing: 0.101 } }
+}
+
+test "a worse wall can be between any two stones of a full circle" {
+  // The centers make a square, so the large stones are opposite each other.
+  first: Size = each(0, 1)
+  diameters: Diameters = if first == 0 { [21, 7, 21, 7] } else { [7, 21, 7, 21] }
+  expect worse_wall(Request { diameters, radius: 10, arc: 360, min_metal: 0.2 }) == WorseWall {
+    stone: first,
+    other: first + 2,
+    shortfall: Shortfall { metal: -1, missing: 1.2 },
+  }
+}
+
+test "no wall is worse if all of them are gaps, or if the refusal isn't for a thin gap" {
+  request = each(
+    Request { diameters: [12, 12], radius: 10, arc: 60, min_metal: 0.2 },
+    Request { diameters: [7, 3, 11], radius: 5, arc: 360, min_metal: 2 },
+    Request { diameters: [10.5, 2, 10.5], radius: 10, arc: 300, min_metal: 0.2 },
+    Request { diameters: [9, 1, 1, 9], radius: 10, arc: 5, min_metal: 0.2 },
+    Request { diameters: [1, 5, 10], radius: 4, arc: 359, min_metal: 0.5 },
+  )
+  expect not accepts(request) and worse_wall(request) is none
+}

@@ -140,8 +140,15 @@ fn refusal_line(request: Request, refusal: layout.Refusal) -> LogLine {
   "ring-spacer: refused: {system.unquoted_line(report.describe_refusal(request, refusal))}"
 }
 
+fn worse_wall_line(request: Request, wall: layout.WorseWall) -> LogLine {
+  words = report.describe_refusal(request, :thin_wall(wall.stone, wall.other, wall.shortfall))
+  "ring-spacer: also, {system.unquoted_line(words)}"
+}
+
 fn refuse(request: Request, refusal: layout.Refusal) -> u8 {
   code = io.report(1, refusal_line(request, refusal))
+  if layout.worse_wall(request) is some(wall) { Log.line(worse_wall_line(request, wall)) }
+
   for offer in report.describe_offers(fit.offers(request)) {
     Log.line("ring-spacer: {system.unquoted_line(offer)}")
   }

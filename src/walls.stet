@@ -267,3 +267,52 @@ pub fn thinnest(stones: [Stone]) -> Wall {
 
   found
 }
+
+// Returns true if these two stones are neighbors, so that the wall between them is one of the gaps.
+// The ends of a partial arc aren't, unless they're its only stones.
+pub spec fn is_gap(request: Request, stone: Int, other: Int) -> Bool {
+  other == stone + 1 or (request.arc == 360 and stone == 0 and other == request.diameters.size - 1)
+}
+
+// Apart from the gaps, no wall among the first `count` stones is thinner than `wall`. If that's
+// none, they have only gaps.
+pub spec fn none_thinner(request: Request, stones: [Stone], count: Int, wall: Wall?) -> Bool {
+  every other in 0..count {
+    every stone in 0..other {
+      is_gap(request, stone, other)
+        or (wall is some(thin) and thin.metal <= metal_between(stones[stone], stones[other]))
+    }
+  }
+}
+
+// Returns the thinnest wall that isn't one of the gaps, if there's any such wall.
+pub fn thinnest_besides_gaps(request: Request, stones: [Stone]) -> Wall? {
+  require stones.size == request.diameters.size
+
+  claim if result is some(wall) {
+    wall.stone < wall.other < stones.size
+      and not is_gap(request, wall.stone, wall.other)
+      and wall.metal == metal_between(stones[wall.stone], stones[wall.other])
+  }
+
+  claim none_thinner(request, stones, stones.size, result)
+
+  var found: Wall? = none
+  for other in 2..stones.size {
+    invariant none_thinner(request, stones, other, found)
+
+    first = if request.is_full_circle() and other == stones.size - 1 { 1 } else { 0 }
+    for stone in first..other - 1 {
+      invariant none_thinner(request, stones, other, found)
+      invariant every done in first..stone {
+        found is some(wall) and wall.metal <= metal_between(stones[done], stones[other])
+      }
+
+      if found is not some(wall) or is_thinner(stones[stone], stones[other], wall.metal) {
+        found = Wall { stone, other, metal: metal_between(stones[stone], stones[other]) }
+      }
+    }
+  }
+
+  found
+}

@@ -32,6 +32,14 @@ test "the thinnest wall is found, even if it's only a millionth thinner than ano
   expect thinnest(stones) == Wall { stone: 1, other: 3, metal: 2.999999 }
 }
 
+test "the wall from the last stone to the first is only a gap in a full circle" {
+  circle = Request { diameters: [2, 2, 2, 2], radius: 10, arc: 360, min_metal: 0 }
+  stones = set_by_angle(circle, [0, 60, 180, 360])
+  expect thinnest_besides_gaps(circle, stones) == Wall { stone: 1, other: 3, metal: 8 }
+  expect thinnest_besides_gaps(Request { ..circle, arc: 359 }, stones)
+    == Wall { stone: 0, other: 3, metal: -2 }
+}
+
 test "each way of marking sets the stones of a 6-8-10 triangle 1 mm apart" {
   request = Request { diameters: [7, 3, 11], radius: 5, arc: 360, min_metal: 0 }
   stones = each(

@@ -15,6 +15,8 @@ from collections import Counter
 # The program compares lengths to the nearest millionth of a millimeter.
 RESOLUTION = 1e-6
 
+ALSO = "ring-spacer: also, "
+
 
 class Ring:
     def __init__(self, diameters, radius, arc, min_metal, surface=None):
@@ -124,8 +126,17 @@ def check_worst_shortfall(ring, radians, message):
     assert metal - RESOLUTION <= ring.thinnest_wall(radians) < metal + 0.001
 
 
+def check_worse_wall(ring, radians, gap, line):
+    """Checks that the line is about a wall that isn't a gap, and reads as less than the gap."""
+    first, second, figure = re.search(r"stones (\d+) and (\d+) would be (\S+)", line).groups()
+    pair, metal = (int(first) - 1, int(second) - 1), float(figure)
+    assert pair not in ring.neighbors and metal < gap - RESOLUTION
+    assert metal - RESOLUTION <= ring.metal(radians, *pair) < metal + 0.001
+
+
 def check_refusal(ring, message):
     """Checks that the refusal is deserved and its shortfall is right, and returns its kind."""
+    assert message.count(ALSO) <= message.count("refused: the gap would be")
     if "180° apart" in message:
         largest_gap = ring.largest_gap()
         assert largest_gap >= ring.min_metal - RESOLUTION and ring.has_room_for(largest_gap - 1e-9)
@@ -142,7 +153,10 @@ def check_refusal(ring, message):
         assert not ring.has_room_for(ring.min_metal + 1e-9)
         assert not ring.has_room_for(metal + 0.001 + RESOLUTION)
         assert ring.has_room_for(metal - RESOLUTION)
-        check_worst_shortfall(ring, ring.walk(ring.solve(metal - RESOLUTION)), message)
+        radians = ring.walk(ring.solve(metal - RESOLUTION))
+        check_worst_shortfall(ring, radians, message)
+        if ALSO in message:
+            check_worse_wall(ring, radians, metal, message.splitlines()[1])
         return "thin gap"
 
     radians = ring.walk(ring.solve(ring.min_metal - RESOLUTION))
@@ -252,7 +266,7 @@ def check_sizes(ring):
     offers = [f"--arc {arc[1]}"] if arc else []
     offers += [f"--radius {radius}"] if radius else []
     lines = [f"ring-spacer: {words} {offer}" for words, offer in zip(["try", "or try"], offers)]
-    assert message.splitlines()[1:] == lines, ring.arguments()
+    assert message.splitlines()[1 + message.count(ALSO):] == lines, ring.arguments()
     if not arc:
         assert ring.arc == 360 or not fitting_steps, ring.arguments()
         return "no arc"
