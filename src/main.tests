@@ -12,6 +12,9 @@ fn rejected(reason: Str) -> CommandResult {
   CommandResult { exit_code: 2, stderr: "ring-spacer: {reason} (see --help)\n" }
 }
 
+const too_far_apart =
+  "these stones can't fill the arc with equal gaps unless two neighbors are more than 180° apart"
+
 const eternity_ring = "4 3.8 3.6 3.4 3.2 3 2.8 2.6 2.4 2.2 2 2.2 2.4 2.6 2.8 3 3.2 3.4 3.6 3.8"
 
 test "prints a partial arc" with scenarios {
@@ -96,12 +99,13 @@ test "a refusal says how far short the metal falls, and prints no marks" with sc
           + "which is at least 1.200 mm short of the 0.200 mm minimum",
         ["try --arc 37.1", "or try --radius 73.36"],
       )
-    expect run_command("-r 10 -a 270 -m 0.2 2 2")
-      == refused(
-        "these stones can't fill the arc with equal gaps unless two neighbors are more "
-          + "than 180° apart, so add a stone or shorten the arc",
-        ["try --arc 180.0"],
-      )
+    expect run_command("-r 10 -a 270 -m 0.2 2 2") == refused(too_far_apart, ["try --arc 180.0"])
+  })
+}
+
+test "a refusal doesn't advise a shorter arc when no arc is accepted" with scenarios {
+  with_tool(() => {
+    expect run_command("-r 4 -a fit -m 0.5 1 5 10") == refused(too_far_apart, ["try --radius 5.38"])
   })
 }
 
