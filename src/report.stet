@@ -161,7 +161,7 @@ pub fn describe_refusal(request: Request, refusal: Refusal) -> Text {
     :sparse => result.starts_with("these stones can't fill the arc")
   }
 
-  // and ends with how far short that falls.
+  // and ends with what's wrong. A way out is left to the offers, which are known to be accepted.
   claim match refusal {
     :thin_gap(short) | :thin_wall(_, _, short) => result.ends_with(
       ", which is {figure(short.missing)} mm short of the {figure(request.min_metal)} mm minimum"
@@ -169,7 +169,7 @@ pub fn describe_refusal(request: Request, refusal: Refusal) -> Text {
     :crowded(short) => result.ends_with(
       ", which is at least {figure(short.missing)} mm short of the {figure(request.min_metal)} mm minimum"
     )
-    :sparse => true
+    :sparse => result.ends_with("more than 180° apart")
   }
 
   match refusal {
