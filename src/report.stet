@@ -183,8 +183,7 @@ pub fn describe_refusal(request: Request, refusal: Refusal) -> Text {
         + falls_short(request, shortfall, "at least ")
     }
     :sparse => {
-      "these stones can't fill the arc with equal gaps unless two neighbors are more than 180° "
-        + "apart, so add a stone or shorten the arc"
+      "these stones can't fill the arc with equal gaps unless two neighbors are more than 180° apart"
     }
   }
 }
