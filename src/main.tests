@@ -417,6 +417,63 @@ test "fits the radius to the centers, and not to the surface" with scenarios {
   })
 }
 
+test "Along is the nearest 0.001 mm just past a tie, on the centers or a surface" with scenarios {
+  // The arc is 47.73650037 mm long.
+  marks = """
+    3 stones over 270° (first center to last), at a radius of 10.130 mm
+    Gap: 13.718 mm (minimum 1.000 mm)
+
+    Stone  Diameter    Angle   Along  To next
+        1     5.000    0.000   0.000   18.718
+        2     5.000  135.000  23.868   18.718
+        3     5.000  270.000  47.737        -
+
+    Angles are in degrees, and lengths in mm.
+    """
+  on_centers = """
+    {marks}
+    Along: around the circle of centers, from the center of stone 1.
+    To next: straight from center to center.
+
+    """
+  on_surface = """
+    {marks}
+    Along: around the surface, at a radius of 10.130 mm, from the mark of stone 1.
+    To next: straight from mark to mark on that surface.
+
+    """
+  with_tool(() => {
+    expect run_command("-r 10.13 -a 270 -m 1 5 5 5") == CommandResult { stdout: on_centers }
+    expect run_command("-r 10.13 -a 270 -m 1 -s 10.13 5 5 5")
+      == CommandResult { stdout: on_surface }
+    expect run_command("-r 9 -a 270 -m 1 -s 10.13 5 5 5").stdout.lines()[6] == marks.lines()[6]
+  })
+}
+
+test "Along is the nearest 0.001 mm for a stone in the middle of the arc" with scenarios {
+  stdout = """
+    7 stones over 120° (first center to last), at a radius of 10.800 mm
+    Gap: 1.000 mm (minimum 0.200 mm)
+
+    Stone  Diameter    Angle   Along  To next
+        1     2.000    0.000   0.000    3.250
+        2     2.500   17.308   3.263    3.750
+        3     3.000   37.304   7.032    4.250
+        4     3.500   60.000  11.310    4.250
+        5     3.000   82.696  15.588    3.750
+        6     2.500  102.692  19.357    3.250
+        7     2.000  120.000  22.619        -
+
+    Angles are in degrees, and lengths in mm.
+    Along: around the circle of centers, from the center of stone 1.
+    To next: straight from center to center.
+
+    """
+  with_tool(() => {
+    expect run_command("-r 10.8 -a 120 -m 0.2 2 2.5 3 3.5 3 2.5 2") == CommandResult { stdout }
+  })
+}
+
 test "a refusal and its offers go by the circle of centers, whatever the surface" with scenarios {
   with_tool(() => {
     expect run_command("-r 9.5 -a 120 -m 0.6 -s 10 2 2.5 3 3.5 3 2.5 2")
