@@ -254,6 +254,24 @@ test "a distance on a surface is the nearest, even if it's almost a tie" {
   expect plan(request, 20).seats[1].along == 10.473
 }
 
+// In thousandths of a millimeter, and well within the width of a circle of radius 10.
+type Mark = Int where 3000 <= it < 19_000
+
+test "every distance is the nearest, on either side of a tie" (below: Mark) {
+  surface: Surface? = each(none, 10, 12)
+  radius = F64(surface else 10)
+  (offset, nearest) = each((-1.1e-9, below), (1.1e-9, below + 1))
+  length = (F64(below) + 0.5) / 1000.0 + offset
+  expected = Distance.units(nearest * 1_000_000_000)
+  expect pair_apart(length / radius, surface)[1].along == expected
+  expect pair_apart(2.0 * (length / (2.0 * radius)).asin(), surface)[0].to_next == expected
+}
+
+fn pair_apart(radians: F64, surface: Surface?) -> List<Seat> {
+  arc = Degrees.from_float(radians.to_degrees(), :half_even) else panic("it's at most 180°")
+  plan(Request { diameters: [1, 1], radius: 10, arc, min_metal: 0 }, surface).seats
+}
+
 test "a small surface gets more places only where its rounding would thin a wall" {
   // The gap is 0.2 mm. Three places are 0.0004 mm short, which is 0.002 mm at the centers.
   request = Request { diameters: [9.8, 9.8], radius: 10, arc: 60, min_metal: 0.2 }
