@@ -17,8 +17,8 @@
 ## Other rules
 - There have to be at least two stones. The minimum metal has no default, and may be 0, which lets stones touch.
 - Lengths are read and compared to the nearest 0.000001 mm, and end at 1,000,000 mm, about where floats stop resolving that.
-- The gap is printed to the nearest 0.001 mm, and gets more places if it would then read as less than the minimum.
-- The distances are printed to the nearest 0.001 mm. Along or To next gets more places if that would take a wall more than 0.001 mm under the minimum, put a gap over 0.005 mm from the stated one, or land dividers over 0.005 mm from a seat. All three are measured on the circle of centers, whatever the surface. To next's extra places are rounded down. It has nine at most, or twelve on a surface, where a step of up to 60° then makes up for the one before. With three, it can be up to 0.0005 mm wider than the circle, which means the far side.
+- The gap is found to the nearest 0.000001 mm, and that's printed to the nearest 0.001 mm. It gets more places if it would then read as less than the minimum.
+- The distances are printed to the nearest 0.001 mm. Within 0.000000001 mm of a tie, or as near as a huge ring can be worked out, either figure will do. Along or To next gets more places if that would take a wall more than 0.001 mm under the minimum, put a gap over 0.005 mm from the stated one, or land dividers over 0.005 mm from a seat. All three are measured on the circle of centers, whatever the surface. To next's extra places are rounded down. It has nine at most, or twelve on a surface, where a step of up to 60° then makes up for the one before. With three, it can be up to 0.0005 mm wider than the circle, which means the far side.
 - `--surface` is a radius from 1 to 1,000,000 mm, and can't be `fit`. Along and To next are measured on it, from the angles before they're rounded. A surface at the centers' own radius gives the same table as none.
 - Angles have three places, and more if rounding would move a seat by over 0.00025 mm or take a wall below the minimum.
 - A refusal rounds the metal down to 0.001 mm, so its gap can read 0.001 mm less than a layout's.

@@ -1,5 +1,5 @@
 // Turns a request into the marks to make, or refuses it.
-import ./request { Degrees, Distance, Length, Mm, Request, Surface, as_distance, nearest_mm }
+import ./request { Degrees, Distance, Length, Mm, Request, Surface, as_distance }
 import ./solver
 import ./walls
 
@@ -120,12 +120,7 @@ fn mark_alongs(
     request.min_metal - 0.001,
   )
 
-  // An Mm is fine enough on the circle of centers, but not on every surface.
-  exact = solution.angles.map(angle => {
-    along = F64(surface) * angle.to_radians()
-    if surface == request.radius { as_distance(nearest_mm(along)) } else { nearest_distance(along) }
-  })
-
+  exact = solution.angles.map(angle => nearest_distance(F64(surface) * angle.to_radians()))
   for places in length_places..=Distance.places {
     alongs = exact.map(along => rounded(along, places))
     stones = walls.set_by_distance_along(request, surface, alongs)

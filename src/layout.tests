@@ -128,13 +128,12 @@ test "marks by distance keep three places, if they take no more than 0.001 mm of
   expect seats.filter_map(seat => seat.to_next) == [2.1, 2.7, 3.6, 3.35, 2.55, 2.3]
 }
 
-test "distances along the circle get more places where two roundings would take off more" {
-  // The seats are at 1.0014996 and 2.0025002 mm, so three places leave 0.199 mm between the stones.
+test "distances along the circle keep the minimum where two of them are almost ties" {
+  // The seats are at 1.0014996 and 2.0025002 mm. Marks at 1.002 and 2.002 would leave 0.199 mm.
   stones: Diameters = [0.801998, 0.801, 0.801]
   arc: Arc = 0.00011473481
-  expect planned(stones, 1_000_000, arc, 0.2).seats.map(seat => seat.along) == [0, 1.002, 2.002]
-  expect planned(stones, 1_000_000, arc, 0.200001).seats.map(seat => seat.along)
-    == [0, 1.0015, 2.0025]
+  expect planned(stones, 1_000_000, arc, each(0.2, 0.200001)).seats.map(seat => seat.along)
+    == [0, 1.001, 2.003]
 }
 
 test "the distance to the next seat gets more places where stepping would thin the last wall" {
