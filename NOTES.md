@@ -26,4 +26,4 @@
 - If the stones are so crowded that no gap fills the arc, even a negative one, the refusal gives the least that it falls short by.
 - `fit` takes the smallest accepted arc, in steps of 0.1° up to 359.9, or the smallest accepted radius, in steps of 0.01 mm up to 1,000,000. Only one of them can be `fit`. With no arc, the answer is the full circle's, and so is the radius that it offers. With no radius, it's a refusal that offers nothing.
 - Any other refusal offers the accepted arc that's nearest to mine, except for a full circle, and then the smallest accepted radius. Each keeps the rest of my command, and is left out if there's no such size.
-- A fit or a refusal may take over two seconds for stones under 0.001 mm on a circle that's many meters across.
+- With stones under 0.01 mm, a fit or a refusal may take very long if the radius that's typed, found or searched for is many meters, as for an arc that all but closes.

@@ -71,6 +71,8 @@ Arcs are found in steps of 0.1°, from 0.1 to 359.9. If none is accepted, you ge
     $ tmp/ring-spacer --radius fit --arc 270 --min-metal 0.2 2 2
     ring-spacer: refused: no radius fits these stones over this arc
 
+With stones under 0.01 mm, a fit or a refusal may take very long if the radius that's typed, found or searched for is many meters, as for an arc that all but closes.
+
 It exits with 0 for a layout, 1 for a refusal, 2 for a wrong command line and 3 if the layout couldn't be written.
 
 ## How sure it is
