@@ -1,7 +1,7 @@
 # Notes
 
 ## Open questions
-- **May the distances on a surface have more than three places?** The ticket asks for the nearest 0.001 mm, but that can break rules 1 and 2: a surface inside the circle of centers magnifies each rounding, and walking dividers adds them up. So they get more places for the same reasons as without `--surface`, which are listed below. One of those is stricter than the two rules: dividers have to land within 0.005 mm of each seat.
+None.
 
 ## Rules that must always hold
 1. When I work the gaps out again from the printed positions, they agree to within 0.01 mm, including the one that closes a full circle. That goes for Angle, for Along, and, on a circle up to a meter across, for dividers that are walked by To next.
