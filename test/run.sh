@@ -38,4 +38,9 @@ expect_text out '-s, --surface MM'
 if [ -w /dev/full ]; then
   expect_exit 3 sh -c '"$PROGRAM" --radius 10 --min-metal 0.2 3 3 > /dev/full'
   expect_text err 'output was lost'
+
+  for option in --help -h; do
+    expect_exit 3 sh -c '"$PROGRAM" "$0" > /dev/full' "$option"
+    expect_text err 'output was lost'
+  done
 fi
