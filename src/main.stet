@@ -161,6 +161,11 @@ fn main() -> u8 {
   claim before io.write_stdout(_) { layout.plan returned _ }
   claim never uses Stdout except [io.write_stdout, cli.read, cli.report]
 
+  // All output goes by the one call that can tell if it was lost, which gets exit code 3.
+  claim before cli.read<Options>(_, _, _, _, prints_help) { not prints_help }
+  claim before cli.report(stop) { stop.reason != :help }
+  claim if io.write_stdout called { result == if io.write_stdout returned _ { 0 } else { 3 } }
+
   // What's printed is the layout for the request on the command line.
   claim before io.write_stdout(text) {
     any cli.read<Options>(_, _, _, _, _) returned given {
