@@ -73,7 +73,7 @@ Arcs are found in steps of 0.1°, from 0.1 to 359.9. If none is accepted, you ge
 
 With stones under 0.01 mm, a fit or a refusal may take very long if the radius that's typed, found or searched for is many meters, as for an arc that all but closes.
 
-It exits with 0 for a layout, 1 for a refusal, 2 for a wrong command line and 3 if the layout couldn't be written.
+It exits with 0 for a layout or the help, 1 for a refusal, 2 for a wrong command line and 3 if the layout or the help couldn't be written.
 
 ## How sure it is
 The proofs are about runs that finish. That the program doesn't crash is only tested.

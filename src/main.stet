@@ -156,23 +156,36 @@ fn refuse(request: Request, refusal: layout.Refusal) -> u8 {
   code
 }
 
+fn help_text(stop: cli.Error) -> Text { stop.help.map(line => "{Str(line)}\n").join("") }
+
+// Returns the exit code.
+fn print(text: Str) -> u8 {
+  io.write_stdout(text) catch e { return io.report(3, "ring-spacer: output was lost: {e}") }
+  0
+}
+
 fn main() -> u8 {
   // A refused layout is never printed.
-  claim before io.write_stdout(_) { layout.plan returned _ }
+  claim before io.write_stdout(_) { layout.plan returned _ or cli.read failed _ }
   claim never uses Stdout except [io.write_stdout, cli.read, cli.report]
 
   // All output goes by the one call that can tell if it was lost, which gets exit code 3.
   claim before cli.read<Options>(_, _, _, _, prints_help) { not prints_help }
   claim before cli.report(stop) { stop.reason != :help }
-  claim if io.write_stdout called { result == if io.write_stdout returned _ { 0 } else { 3 } }
+  claim if io.write_stdout called {
+    result == if io.write_stdout returned _ { 0 } else { 3 }
+  }
 
-  // What's printed is the layout for the request on the command line.
+  // What's printed is the layout for the request on the command line, or the help that it asks for.
   claim before io.write_stdout(text) {
     any cli.read<Options>(_, _, _, _, _) returned given {
       given.request() is some(asked)
         and layout.plan(asked, given.marked_surface()) returns marks
         and text == report.describe_layout(asked, marks)
     }
+      or any cli.read<Options>(_, _, _, _, _) failed stop {
+        stop.reason == :help and text == help_text(stop)
+      }
   }
 
   // The command line is read, and its request gets its layout, or else its refusal and exit code 1.
@@ -189,15 +202,14 @@ fn main() -> u8 {
     }
   }
 
-  options = cli.read<Options>("ring-spacer") catch e { return cli.report(e) }
+  options = cli.read<Options>("ring-spacer", prints_help: false) catch e {
+    return if e.reason == :help { print(help_text(e)) } else { cli.report(e) }
+  }
+
   wanted = options.request() else return io.report(1, no_radius_line)
   planned = layout.plan(wanted, options.marked_surface()) catch refusal {
     return refuse(wanted, refusal)
   }
 
-  io.write_stdout(report.describe_layout(wanted, planned)) catch e {
-    return io.report(3, "ring-spacer: output was lost: {e}")
-  }
-
-  0
+  print(report.describe_layout(wanted, planned))
 }

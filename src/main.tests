@@ -518,6 +518,16 @@ test "only one value can be fit, and only the radius or the arc" with scenarios 
   })
 }
 
+test "prints the help, and exits with 0" with scenarios {
+  with_tool(() => {
+    help = run_command("--help")
+    expect help.exit_code == 0 and help.stderr == ""
+    expect help.stdout.starts_with("usage: ring-spacer [options] [DIAMETER...]\nSpaces round")
+    expect help.stdout.ends_with("\n  -h, --help\n")
+    expect run_command("-h") == help and run_command("-r 9 -m 0.2 2 2 -h") == help
+  })
+}
+
 test "a wrong command line is rejected" with scenarios {
   length_range = "has to be from 0.000001 to 1000000 mm"
   with_tool(() => {
