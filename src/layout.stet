@@ -289,6 +289,18 @@ pub fn worse_wall(request: Request) -> WorseWall? {
     }
   }
 
+  // After a thin gap, no other two stones fall further short than the jeweler is told.
+  claim if solver.solve(request) returns solution and solution.gap < request.min_metal {
+    told = if result is some(worse) { worse.shortfall } else { shortfall(request, solution.gap) }
+    stones = solved_stones(request, solution)
+    every other in 0..stones.size {
+      every stone in 0..other {
+        walls.is_gap(request, stone, other)
+          or request.min_metal - walls.metal_between(stones[stone], stones[other]) <= told.missing
+      }
+    }
+  }
+
   solution = solver.solve(request) catch _ { return none }
   if solution.gap >= request.min_metal { return none }
 
@@ -419,7 +431,9 @@ pub fn plan(request: Request, surface: Surface? = none) -> Layout {
   // If the gap that fills the arc is too thin, the refusal has that gap.
   claim if solver.solve(request) returns solution {
     if solution.gap < request.min_metal {
-      fails Refusal(:thin_gap(short)) and 0 <= solution.gap - short.metal < 0.001
+      fails Refusal(:thin_gap(short))
+        and short == shortfall(request, solution.gap)
+        and 0 <= solution.gap - short.metal < 0.001
     }
   }
 

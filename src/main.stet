@@ -141,6 +141,13 @@ fn refusal_line(request: Request, refusal: layout.Refusal) -> LogLine {
 }
 
 fn worse_wall_line(request: Request, wall: layout.WorseWall) -> LogLine {
+  claim if report.describe_refusal(
+    request,
+    :thin_wall(wall.stone, wall.other, wall.shortfall),
+  ) returns words {
+    Str(result) == "ring-spacer: also, {Str(system.unquoted_line(words))}"
+  }
+
   words = report.describe_refusal(request, :thin_wall(wall.stone, wall.other, wall.shortfall))
   "ring-spacer: also, {system.unquoted_line(words)}"
 }
@@ -199,6 +206,13 @@ fn main() -> u8 {
       } else {
         io.write_stdout called and result == if io.write_stdout returned _ { 0 } else { 3 }
       }
+    }
+  }
+
+  // A thin gap never hides a worse wall.
+  claim after cli.read<Options>(_, _, _, _, _) returned given {
+    if given.request() is some(asked) and layout.worse_wall(asked) is some(wall) {
+      any Log.line(line) returned _ { line == worse_wall_line(asked, wall) }
     }
   }
 
