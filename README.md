@@ -53,6 +53,13 @@ If the metal would be too thin between any two stones, including the two ends of
     ring-spacer: try --arc 121.9
     ring-spacer: or try --radius 9.65
 
+If the gap is too thin and another wall reads as thinner still, a second line gives the thinnest one:
+
+    $ tmp/ring-spacer --radius 9 --arc 359 --min-metal 0.3 3 3 3 3 3 3 3 3 3 3 3 3 3 3 3 3 3 3 3
+    ring-spacer: refused: the gap would be 0.117 mm, which is 0.183 mm short of the 0.300 mm minimum
+    ring-spacer: also, the metal between stones 1 and 19 would be -2.843 mm (the stones overlap), which is 3.143 mm short of the 0.300 mm minimum
+    ring-spacer: try --radius 189.08
+
 It also refuses if two neighbors would have to be more than half the circle apart, as two stones on a 270° arc would.
 
 **A refusal offers a way out.** Each offer changes that one value, and keeps the rest of your command. The arc is the accepted one that's nearest to yours, which can be shorter, as when the two ends collide. The radius is the smallest accepted one. A full circle gets no arc offer, and an offer is left out if no such size is accepted.
@@ -84,7 +91,9 @@ The proofs are about runs that finish. That the program doesn't crash is only te
 - A gap is found unless the stones are too crowded even with two of them on one center, or fall short of the arc even with two of them opposite each other. It's within 0.000001 mm of the gap at which the stones' angles, as the program works them out, add up to the arc.
 - The printed gap is within 0.0005 mm of the one that was found, and is never less than the minimum.
 - A refusal for thin metal gives the gap, or else the thinnest wall and its two stones, rounded down by less than 0.001 mm. If the stones don't fit at all, it gives the gap at which two of them would share a center or be opposite each other. The shortfall is the minimum less that figure, and is above zero.
+- After a thin gap, you're also given the thinnest wall that isn't a gap, if its figure is less than the gap's. So no two stones that aren't neighbors fall further short than you're told.
 - A layout is printed once, and is the one for the numbers that you typed. A refusal prints no layout, and gets its own message and exit code 1.
+- If writing a layout or the help fails, the exit code is 3. If it works, it's 0.
 - A fitted layout keeps every promise here that a typed one does.
 - A fitted size or an offered radius is accepted, and one step smaller isn't. If no radius is found, then 1,000,000 mm is refused too.
 - An offered arc is accepted, and the next step toward yours isn't, unless that step passes yours. A full circle gets no arc offer.
@@ -103,7 +112,8 @@ The proofs are about runs that finish. That the program doesn't crash is only te
 - The geometry, which the proofs and checks above rely on to measure every gap and wall. It isn't proved that a larger gap takes up a larger angle, that the stones are placed rightly from the gap or from the marks, that distances are scaled rightly between the surface and the circle of centers, or that a wall is measured rightly.
 - That the search misses no accepted size, and that an offered arc is the nearest. The search skips sizes by assuming that the accepted arcs have no holes between them, and that a radius that's plainly too small rules out every smaller one. If those hold, it's proved to find the smallest size.
 - That a fit or an offer leaves the rest of your command as it was, and that an offer is printed as it was found and reads back as the same size.
-- That Along and To next are rounded to the nearest 0.001 mm when they have three places.
+- That neighbors in a refused layout have the gap that it gives, and that the line about a thinner wall comes before the offers and in no other kind of refusal.
+- That Along and To next are rounded to the nearest 0.001 mm when they have three places. Within 0.000000001 mm of a tie, or as near as a huge ring can be worked out, you may get either figure.
 - What Stet's libraries do: parsing the command line, reading the arc and writing it in the heading, lining up the table's columns, and escaping a message.
 - The wording around the numbers, and the key below the table, including the surface's radius there.
 
