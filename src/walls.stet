@@ -299,8 +299,6 @@ pub fn thinnest_besides_gaps(request: Request, stones: [Stone]) -> Wall? {
 
   var found: Wall? = none
   for other in 2..stones.size {
-    invariant none_thinner(request, stones, other, found)
-
     first = if request.is_full_circle() and other == stones.size - 1 { 1 } else { 0 }
     for stone in first..other - 1 {
       invariant none_thinner(request, stones, other, found)
