@@ -115,6 +115,7 @@ The proofs are about runs that finish. That the program doesn't crash is only te
 - That neighbors in a refused layout have the gap that it gives, and that the line about a thinner wall comes before the offers and in no other kind of refusal.
 - That Along and To next are rounded to the nearest 0.001 mm when they have three places. Within 0.000000001 mm of a tie, or as near as a huge ring can be worked out, you may get either figure.
 - What Stet's libraries do: parsing the command line, reading the arc and writing it in the heading, lining up the table's columns, and escaping a message.
+- That `--help` prints the help.
 - The wording around the numbers, and the key below the table, including the surface's radius there.
 
 The tests use figures with known answers and generated rings. test/recompute.py shares no code with the program, and works out 1,500 random rings again from the built program's output. It tries about 1,000 more with the minimum right at their thinnest wall, and just past it. For 500 more it types each fitted or offered size back in, and it times fits and refusals of 1,000 stones, which take about 0.1 s. It gives 600 more a surface, works their marks out again, and compares each answer with the one for no surface. On small rings, the searches are compared with trying every arc, and every radius up to 20 mm.
