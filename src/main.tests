@@ -1,5 +1,6 @@
 // These tests run the real main on a simulated machine.
 import server/scenarios { CommandResult, run_command }
+import ./helpers { printed_arc, printed_circle }
 
 fn with_tool(scene: fn()) { scenarios.run(main, autostart: false, scene) }
 
@@ -18,7 +19,7 @@ const too_far_apart =
 const eternity_ring = "4 3.8 3.6 3.4 3.2 3 2.8 2.6 2.4 2.2 2 2.2 2.4 2.6 2.8 3 3.2 3.4 3.6 3.8"
 
 test "prints a partial arc" with scenarios {
-  stdout = """
+  marks = """
     7 stones over 120° (first center to last), at a radius of 9.500 mm
     Gap: 0.549 mm (minimum 0.200 mm)
 
@@ -30,20 +31,15 @@ test "prints a partial arc" with scenarios {
         5     3.000   83.065  13.773    3.299
         6     2.500  103.060  17.088    2.799
         7     2.000  120.000  19.897        -
-
-    Angles are in degrees, and lengths in mm.
-    Along: around the circle of centers, from the center of stone 1.
-    To next: straight from center to center.
-
     """
   with_tool(() => {
     expect run_command("--radius 9.5 --arc 120 --min-metal 0.2 2 2.5 3 3.5 3 2.5 2")
-      == CommandResult { stdout }
+      == printed_arc(marks)
   })
 }
 
 test "prints a full circle, with all the places that its angles need" with scenarios {
-  stdout = """
+  marks = """
     3 stones around a full circle, at a radius of 5.000 mm
     Gap: 1.000 mm (minimum 1.000 mm)
 
@@ -51,15 +47,10 @@ test "prints a full circle, with all the places that its angles need" with scena
         1     7.000    0.0000   0.000    6.000
         2     3.000   73.7398   6.435    8.000
         3    11.000  180.0000  15.708   10.000
-
-    Angles are in degrees, and lengths in mm.
-    Along: around the circle of centers, from the center of stone 1.
-    To next: straight from center to center, and from the last to stone 1.
-
     """
   with_tool(() => {
-    expect run_command("-r 5 -m 1 7 3 11") == CommandResult { stdout }
-    expect run_command("-r 5.00000000001 -a 360 -m 1 7 3 11") == CommandResult { stdout }
+    expect run_command("-r 5 -m 1 7 3 11") == printed_circle(marks)
+    expect run_command("-r 5.00000000001 -a 360 -m 1 7 3 11") == printed_circle(marks)
   })
 }
 
@@ -171,7 +162,7 @@ test "an offer is left out for a full circle's arc, or if there's no such size" 
 }
 
 test "fits the radius of a full circle" with scenarios {
-  stdout = """
+  marks = """
     20 stones around a full circle, at a radius of 10.240 mm
     Gap: 0.202 mm (minimum 0.200 mm)
 
@@ -196,20 +187,15 @@ test "fits the radius of a full circle" with scenarios {
        18     3.400  294.088  52.560   3.7024
        19     3.600  314.919  56.283   3.9024
        20     3.800  336.889  60.209   4.1024
-
-    Angles are in degrees, and lengths in mm.
-    Along: around the circle of centers, from the center of stone 1.
-    To next: straight from center to center, and from the last to stone 1.
-
     """
   with_tool(() => {
-    expect run_command("--radius fit --min-metal 0.2 {eternity_ring}") == CommandResult { stdout }
-    expect run_command("--radius 10.24 --min-metal 0.2 {eternity_ring}") == CommandResult { stdout }
+    expect run_command("--radius fit --min-metal 0.2 {eternity_ring}") == printed_circle(marks)
+    expect run_command("--radius 10.24 --min-metal 0.2 {eternity_ring}") == printed_circle(marks)
   })
 }
 
 test "fits the radius to the wall between the ends of an arc" with scenarios {
-  stdout = """
+  marks = """
     7 stones over 340° (first center to last), at a radius of 9.220 mm
     Gap: 6.417 mm (minimum 0.200 mm)
 
@@ -221,14 +207,9 @@ test "fits the radius to the wall between the ends of an arc" with scenarios {
         5     2.000  224.315  36.097    8.667
         6     2.500  280.382  45.119    9.167
         7     3.000  340.000  54.713        -
-
-    Angles are in degrees, and lengths in mm.
-    Along: around the circle of centers, from the center of stone 1.
-    To next: straight from center to center.
-
     """
   with_tool(() => {
-    expect run_command("-r fit -a 340 -m 0.2 3 2.5 2 2 2 2.5 3") == CommandResult { stdout }
+    expect run_command("-r fit -a 340 -m 0.2 3 2.5 2 2 2 2.5 3") == printed_arc(marks)
   })
 }
 
@@ -240,7 +221,7 @@ test "says when no radius fits" with scenarios {
 }
 
 test "fits the arc" with scenarios {
-  stdout = """
+  marks = """
     7 stones over 107.3° (first center to last), at a radius of 9.500 mm
     Gap: 0.202 mm (minimum 0.200 mm)
 
@@ -252,36 +233,25 @@ test "fits the arc" with scenarios {
         5     3.000   74.589  12.367    2.952
         6     2.500   92.468  15.332    2.452
         7     2.000  107.300  17.791        -
-
-    Angles are in degrees, and lengths in mm.
-    Along: around the circle of centers, from the center of stone 1.
-    To next: straight from center to center.
-
     """
   stones = "2 2.5 3 3.5 3 2.5 2"
   with_tool(() => {
-    expect run_command("--radius 9.5 --arc fit --min-metal 0.2 {stones}")
-      == CommandResult { stdout }
-    expect run_command("-r 9.5 -a 107.3 -m 0.2 {stones}") == CommandResult { stdout }
+    expect run_command("--radius 9.5 --arc fit --min-metal 0.2 {stones}") == printed_arc(marks)
+    expect run_command("-r 9.5 -a 107.3 -m 0.2 {stones}") == printed_arc(marks)
   })
 }
 
 test "fits an arc that leaves exactly the minimum" with scenarios {
-  stdout = """
+  marks = """
     2 stones over 60° (first center to last), at a radius of 10.000 mm
     Gap: 0.200 mm (minimum 0.200 mm)
 
     Stone  Diameter   Angle   Along  To next
         1     9.800   0.000   0.000   10.000
         2     9.800  60.000  10.472        -
-
-    Angles are in degrees, and lengths in mm.
-    Along: around the circle of centers, from the center of stone 1.
-    To next: straight from center to center.
-
     """
   with_tool(() => {
-    expect run_command("-r 10 -a fit -m 0.2 9.8 9.8") == CommandResult { stdout }
+    expect run_command("-r 10 -a fit -m 0.2 9.8 9.8") == printed_arc(marks)
   })
 }
 
@@ -299,7 +269,7 @@ test "if no arc fits, the answer is the full circle's" with scenarios {
 }
 
 test "gives the distances on a surface above the centers" with scenarios {
-  stdout = """
+  marks = """
     7 stones over 120° (first center to last), at a radius of 9.500 mm
     Gap: 0.549 mm (minimum 0.200 mm)
 
@@ -311,20 +281,15 @@ test "gives the distances on a surface above the centers" with scenarios {
         5     3.000   83.065  14.498    3.472
         6     2.500  103.060  17.987    2.946
         7     2.000  120.000  20.944        -
-
-    Angles are in degrees, and lengths in mm.
-    Along: around the surface, at a radius of 10.000 mm, from the mark of stone 1.
-    To next: straight from mark to mark on that surface.
-
     """
   with_tool(() => {
     expect run_command("--radius 9.5 --arc 120 --min-metal 0.2 --surface 10 2 2.5 3 3.5 3 2.5 2")
-      == CommandResult { stdout }
+      == printed_arc(marks, surface: "10.000")
   })
 }
 
 test "gives the distances on a surface below the centers" with scenarios {
-  stdout = """
+  marks = """
     5 stones over 90° (first center to last), at a radius of 11.000 mm
     Gap: 0.792 mm (minimum 0.200 mm)
 
@@ -334,19 +299,15 @@ test "gives the distances on a surface below the centers" with scenarios {
         3     4.000  45.000   8.011    4.211
         4     3.500  68.828  12.253    3.748
         5     3.000  90.000  16.022        -
-
-    Angles are in degrees, and lengths in mm.
-    Along: around the surface, at a radius of 10.200 mm, from the mark of stone 1.
-    To next: straight from mark to mark on that surface.
-
     """
   with_tool(() => {
-    expect run_command("-r 11 -a 90 -m 0.2 -s 10.2 3 3.5 4 3.5 3") == CommandResult { stdout }
+    expect run_command("-r 11 -a 90 -m 0.2 -s 10.2 3 3.5 4 3.5 3")
+      == printed_arc(marks, surface: "10.200")
   })
 }
 
 test "closes a full circle on the surface" with scenarios {
-  stdout = """
+  marks = """
     8 stones around a full circle, at a radius of 9.000 mm
     Gap: 2.884 mm (minimum 0.300 mm)
 
@@ -359,19 +320,15 @@ test "closes a full circle on the surface" with scenarios {
         6     3.500  219.851  36.836    7.077
         7     4.000  263.107  44.084    7.610
         8     4.500  309.808  51.909    8.143
-
-    Angles are in degrees, and lengths in mm.
-    Along: around the surface, at a radius of 9.600 mm, from the mark of stone 1.
-    To next: straight from mark to mark on that surface, and from the last to stone 1.
-
     """
   with_tool(() => {
-    expect run_command("-r 9 -m 0.3 -s 9.6 5 4.5 4 3.5 3 3.5 4 4.5") == CommandResult { stdout }
+    expect run_command("-r 9 -m 0.3 -s 9.6 5 4.5 4 3.5 3 3.5 4 4.5")
+      == printed_circle(marks, surface: "9.600")
   })
 }
 
 test "fits the arc to the centers, and not to the surface" with scenarios {
-  stdout = """
+  marks = """
     7 stones over 107.3° (first center to last), at a radius of 9.500 mm
     Gap: 0.202 mm (minimum 0.200 mm)
 
@@ -383,20 +340,15 @@ test "fits the arc to the centers, and not to the surface" with scenarios {
         5     3.000   74.589  13.344    3.186
         6     2.500   92.468  16.542    2.646
         7     2.000  107.300  19.196        -
-
-    Angles are in degrees, and lengths in mm.
-    Along: around the surface, at a radius of 10.250 mm, from the mark of stone 1.
-    To next: straight from mark to mark on that surface.
-
     """
   with_tool(() => {
     expect run_command("-r 9.5 -a fit -m 0.2 -s 10.25 2 2.5 3 3.5 3 2.5 2")
-      == CommandResult { stdout }
+      == printed_arc(marks, surface: "10.250")
   })
 }
 
 test "fits the radius to the centers, and not to the surface" with scenarios {
-  stdout = """
+  marks = """
     5 stones over 90° (first center to last), at a radius of 9.490 mm
     Gap: 0.202 mm (minimum 0.200 mm)
 
@@ -406,14 +358,10 @@ test "fits the radius to the centers, and not to the surface" with scenarios {
         3     4.000  45.000   7.854    4.165
         4     3.500  69.039  12.050    3.638
         5     3.000  90.000  15.708        -
-
-    Angles are in degrees, and lengths in mm.
-    Along: around the surface, at a radius of 10.000 mm, from the mark of stone 1.
-    To next: straight from mark to mark on that surface.
-
     """
   with_tool(() => {
-    expect run_command("-r fit -a 90 -m 0.2 -s 10 3 3.5 4 3.5 3") == CommandResult { stdout }
+    expect run_command("-r fit -a 90 -m 0.2 -s 10 3 3.5 4 3.5 3")
+      == printed_arc(marks, surface: "10.000")
   })
 }
 
@@ -427,31 +375,17 @@ test "Along is the nearest 0.001 mm just past a tie, on the centers or a surface
         1     5.000    0.000   0.000   18.718
         2     5.000  135.000  23.868   18.718
         3     5.000  270.000  47.737        -
-
-    Angles are in degrees, and lengths in mm.
-    """
-  on_centers = """
-    {marks}
-    Along: around the circle of centers, from the center of stone 1.
-    To next: straight from center to center.
-
-    """
-  on_surface = """
-    {marks}
-    Along: around the surface, at a radius of 10.130 mm, from the mark of stone 1.
-    To next: straight from mark to mark on that surface.
-
     """
   with_tool(() => {
-    expect run_command("-r 10.13 -a 270 -m 1 5 5 5") == CommandResult { stdout: on_centers }
+    expect run_command("-r 10.13 -a 270 -m 1 5 5 5") == printed_arc(marks)
     expect run_command("-r 10.13 -a 270 -m 1 -s 10.13 5 5 5")
-      == CommandResult { stdout: on_surface }
+      == printed_arc(marks, surface: "10.130")
     expect run_command("-r 9 -a 270 -m 1 -s 10.13 5 5 5").stdout.lines()[6] == marks.lines()[6]
   })
 }
 
 test "Along is the nearest 0.001 mm for a stone in the middle of the arc" with scenarios {
-  stdout = """
+  marks = """
     7 stones over 120° (first center to last), at a radius of 10.800 mm
     Gap: 1.000 mm (minimum 0.200 mm)
 
@@ -463,14 +397,9 @@ test "Along is the nearest 0.001 mm for a stone in the middle of the arc" with s
         5     3.000   82.696  15.588    3.750
         6     2.500  102.692  19.357    3.250
         7     2.000  120.000  22.619        -
-
-    Angles are in degrees, and lengths in mm.
-    Along: around the circle of centers, from the center of stone 1.
-    To next: straight from center to center.
-
     """
   with_tool(() => {
-    expect run_command("-r 10.8 -a 120 -m 0.2 2 2.5 3 3.5 3 2.5 2") == CommandResult { stdout }
+    expect run_command("-r 10.8 -a 120 -m 0.2 2 2.5 3 3.5 3 2.5 2") == printed_arc(marks)
   })
 }
 

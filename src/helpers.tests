@@ -1,0 +1,27 @@
+// What the tests share. The expected words are written out here, and never taken from report.stet.
+import server/scenarios { CommandResult }
+
+// `marks` runs from the heading to the last stone's row. `surface` is its radius, as it's printed.
+pub fn printed_arc(marks: Str, surface: Str? = none) -> CommandResult {
+  CommandResult { stdout: "{marks}\n\n{key(surface)}.\n" }
+}
+
+pub fn printed_circle(marks: Str, surface: Str? = none) -> CommandResult {
+  CommandResult { stdout: "{marks}\n\n{key(surface)}, and from the last to stone 1.\n" }
+}
+
+fn key(surface: Str?) -> Text {
+  distances = if surface is some(radius) {
+    """
+      Along: around the surface, at a radius of {radius} mm, from the mark of stone 1.
+      To next: straight from mark to mark on that surface
+      """
+  } else {
+    """
+      Along: around the circle of centers, from the center of stone 1.
+      To next: straight from center to center
+      """
+  }
+
+  "Angles are in degrees, and lengths in mm.\n{distances}"
+}
