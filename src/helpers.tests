@@ -25,3 +25,8 @@ fn key(surface: Str?) -> Text {
 
   "Angles are in degrees, and lengths in mm.\n{distances}"
 }
+
+pub fn refused(reason: Str, later_lines: [Str] = []) -> CommandResult {
+  rest = later_lines.map(line => "ring-spacer: {line}\n").join("")
+  CommandResult { exit_code: 1, stderr: "ring-spacer: refused: {reason}\n{rest}" }
+}
