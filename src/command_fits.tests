@@ -111,3 +111,22 @@ test "if no arc fits, the answer is the full circle's" with scenarios {
     expect circle.exit_code == 0 and circle == run_command(heptagon)
   })
 }
+
+test "prints the full circle if it takes stones that no arc does" with scenarios {
+  marks = """
+    7 stones around a full circle, at a radius of 10.000 mm
+    Gap: 0.200 mm (minimum 0.200 mm)
+
+    Stone  Diameter      Angle   Along  To next
+        1  8.477674    0.00000   0.000   8.6776
+        2  8.477674   51.42857   8.976   8.6776
+        3  8.477674  102.85714  17.952   8.6776
+        4  8.477674  154.28571  26.928   8.6776
+        5  8.477674  205.71429  35.904   8.6776
+        6  8.477674  257.14286  44.880   8.6776
+        7  8.477674  308.57143  53.856   8.6776
+    """
+  with_tool(() => {
+    expect run_command("-r 10 -a fit -m 0.2{" 8.477674".repeat(7)}") == printed_circle(marks)
+  })
+}

@@ -50,9 +50,16 @@ test "prints the extra place that stepping around a circle needs" with scenarios
 
 test "a layout's gap doesn't read as less than its minimum" with scenarios {
   // The gap is 0.2034 mm, and the minimum is 0.008 inches.
+  marks = """
+    2 stones over 60° (first center to last), at a radius of 10.000 mm
+    Gap: 0.2034 mm (minimum 0.2032 mm)
+
+    Stone  Diameter   Angle   Along  To next
+        1    9.7966   0.000   0.000   10.000
+        2    9.7966  60.000  10.472        -
+    """
   with_tool(() => {
-    lines = run_command("-r 10 -a 60 -m 0.2032 9.7966 9.7966").stdout.lines()
-    expect lines[1] == "Gap: 0.2034 mm (minimum 0.2032 mm)"
+    expect run_command("-r 10 -a 60 -m 0.2032 9.7966 9.7966") == printed_arc(marks)
   })
 }
 
@@ -72,5 +79,43 @@ test "Along is the nearest 0.001 mm for a stone in the middle of the arc" with s
     """
   with_tool(() => {
     expect run_command("-r 10.8 -a 120 -m 0.2 2 2.5 3 3.5 3 2.5 2") == printed_arc(marks)
+  })
+}
+
+test "stones may touch if the minimum is 0" with scenarios {
+  marks = """
+    6 stones around a full circle, at a radius of 10.000 mm
+    Gap: 0.000 mm (minimum 0.000 mm)
+
+    Stone  Diameter    Angle   Along  To next
+        1    10.000    0.000   0.000   10.000
+        2    10.000   60.000  10.472   10.000
+        3    10.000  120.000  20.944   10.000
+        4    10.000  180.000  31.416   10.000
+        5    10.000  240.000  41.888   10.000
+        6    10.000  300.000  52.360   10.000
+    """
+  with_tool(() => {
+    expect run_command("-r 10 -m 0{" 10".repeat(6)}") == printed_circle(marks)
+  })
+}
+
+test "To next gets a fourth place where three would thin the last wall" with scenarios {
+  marks = """
+    8 stones around a full circle, at a radius of 10.000 mm
+    Gap: 0.254 mm (minimum 0.2524 mm)
+
+    Stone  Diameter    Angle   Along  To next
+        1     7.400    0.000   0.000   7.6536
+        2     7.400   45.000   7.854   7.6536
+        3     7.400   90.000  15.708   7.6536
+        4     7.400  135.000  23.562   7.6536
+        5     7.400  180.000  31.416   7.6536
+        6     7.400  225.000  39.270   7.6536
+        7     7.400  270.000  47.124   7.6536
+        8     7.400  315.000  54.978   7.6536
+    """
+  with_tool(() => {
+    expect run_command("-r 10 -m 0.2524{" 7.4".repeat(8)}") == printed_circle(marks)
   })
 }

@@ -137,3 +137,30 @@ test "a refusal and its offers go by the circle of centers, whatever the surface
       ])
   })
 }
+
+test "To next gets a fourth place on a surface where three would miss a seat" with scenarios {
+  marks = """
+    14 stones around a full circle, at a radius of 9.000 mm
+    Gap: 2.005 mm (minimum 0.200 mm)
+
+    Stone  Diameter    Angle   Along  To next
+        1     2.000    0.000   0.000   4.4504
+        2     2.000   25.714   4.488   4.4504
+        3     2.000   51.429   8.976   4.4504
+        4     2.000   77.143  13.464   4.4504
+        5     2.000  102.857  17.952   4.4504
+        6     2.000  128.571  22.440   4.4504
+        7     2.000  154.286  26.928   4.4504
+        8     2.000  180.000  31.416   4.4504
+        9     2.000  205.714  35.904   4.4504
+       10     2.000  231.429  40.392   4.4504
+       11     2.000  257.143  44.880   4.4504
+       12     2.000  282.857  49.368   4.4504
+       13     2.000  308.571  53.856   4.4504
+       14     2.000  334.286  58.344   4.4504
+    """
+  with_tool(() => {
+    expect run_command("-r 9 -m 0.2 -s 10{" 2".repeat(14)}")
+      == printed_circle(marks, surface: "10.000")
+  })
+}
