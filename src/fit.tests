@@ -1,11 +1,12 @@
+import ./helpers { ring }
 import ./request { Diameters, Length, Thickness }
 
 fn radius_for(diameters: Diameters, arc: Degrees, min_metal: Thickness) -> Radius? {
-  smallest_radius(Request { diameters, radius: 1, arc, min_metal })
+  smallest_radius(ring(diameters, 1, arc, min_metal))
 }
 
 fn arc_for(diameters: Diameters, radius: Length, min_metal: Thickness) -> Arc? {
-  shortest_arc(Request { diameters, radius, arc: 360, min_metal })
+  shortest_arc(ring(diameters, radius, 360, min_metal))
 }
 
 test "a radius that leaves exactly the minimum is enough" {
@@ -22,8 +23,7 @@ test "the radius leaves room between stones that aren't neighbors" {
 
 test "the radius is large enough to keep neighbors within 180°" {
   // The gap is 1 mm when these make a 6-8-10 triangle, which has two of them opposite each other.
-  expect layout.refusal(Request { diameters: [7, 3, 11], radius: 4.99, arc: 360, min_metal: 0 })
-    == :sparse
+  expect layout.refusal(ring([7, 3, 11], 4.99, 360, 0)) == :sparse
   expect radius_for([7, 3, 11], 360, 0) == 5
 }
 
@@ -62,7 +62,7 @@ test "arcs run from 0.1° to 359.9°" {
 
 test "the offered arc is the nearest, even to one that's between two steps" {
   // These are accepted from 60° to 180°.
-  pair = Request { diameters: [9.8, 9.8], radius: 10, arc: 90, min_metal: 0.2 }
+  pair = ring([9.8, 9.8], 10, 90, 0.2)
   expect offers(Request { ..pair, arc: each(0.000001, 59.9, 59.999) }).arc == 60
   expect offers(Request { ..pair, arc: each(180.001, 180.1, 359.999999) }).arc == 180
 
@@ -72,14 +72,14 @@ test "the offered arc is the nearest, even to one that's between two steps" {
 
 test "the smallest radius is found where rounding refuses a wall at some larger ones" {
   diameters: Diameters = [0.0352, 0.0321, 0.0399, 0.0215, 0.0092, 0.0052]
-  request = Request { diameters, radius: 452_103.36, arc: 0.000015575, min_metal: 0 }
+  request = ring(diameters, 452_103.36, 0.000015575, 0)
   expect layout.refusal(request) is some(:thin_wall(_, _, _))
   expect smallest_radius(request) == 452_103.32
 }
 
 test "the smallest radius is found where rounding puts some larger ones past 180°" {
   diameters: Diameters = [0.127, 212_060.78, 0.127039]
-  request = Request { diameters, radius: 187_695.39, arc: 359.998832, min_metal: 0 }
+  request = ring(diameters, 187_695.39, 359.998832, 0)
   expect layout.refusal(request) == :sparse
   expect smallest_radius(request) == 187_695.27
 }
@@ -106,18 +106,18 @@ fn SmallRing.request(self) -> Request {
   }
 }
 
-test "the arcs that are found are those that trying every arc gives" (ring: SmallRing) {
-  request = ring.request()
+test "the arcs that are found are those that trying every arc gives" (drawn: SmallRing) {
+  request = drawn.request()
   arcs = List.filled_by(3599, step => Arc.units(step + 1))
   accepted = arcs.filter(arc => layout.accepts(with_arc(request, arc)))
   expect shortest_arc(request) == accepted.first()
 
   if request.is_full_circle() or gets_layout(request) { return }
-  expect offers(request).arc == accepted.min_by(arc => (arc.units * 10 - ring.arc).abs())
+  expect offers(request).arc == accepted.min_by(arc => (arc.units * 10 - drawn.arc).abs())
 }
 
-test "the radius that's found is the one that trying every radius gives" (ring: SmallRing) {
-  request = Request { ..ring.request(), arc: each(ring.request().arc, 360) }
+test "the radius that's found is the one that trying every radius gives" (drawn: SmallRing) {
+  request = Request { ..drawn.request(), arc: each(drawn.request().arc, 360) }
   radii = List.filled_by(2000, step => Radius.units(step + 1))
   found = smallest_radius(request)
   match radii.first_where(radius => layout.accepts(with_radius(request, radius))) {

@@ -1,5 +1,10 @@
 // What the tests share. The expected words are written out here, and never taken from report.stet.
 import server/scenarios { CommandResult }
+import ./request { Arc, Diameters, Length, Request, Thickness }
+
+pub fn ring(diameters: Diameters, radius: Length, arc: Arc, min_metal: Thickness) -> Request {
+  Request { diameters, radius, arc, min_metal }
+}
 
 // `marks` runs from the heading to the last stone's row. `surface` is its radius, as it's printed.
 pub fn printed_arc(marks: Str, surface: Str? = none) -> CommandResult {

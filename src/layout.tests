@@ -1,7 +1,14 @@
+import ./helpers { ring }
 import ./request { Arc, Diameters, Thickness }
 
-fn planned(diameters: Diameters, radius: Length, arc: Arc, min_metal: Thickness) -> Layout {
-  plan(Request { diameters, radius, arc, min_metal })
+fn planned(
+  diameters: Diameters,
+  radius: Length,
+  arc: Arc,
+  min_metal: Thickness,
+  surface: Surface? = none,
+) -> Layout {
+  plan(ring(diameters, radius, arc, min_metal), surface)
 }
 
 test "a full circle has a distance from the last stone back to the first" {
@@ -150,7 +157,7 @@ test "the distance to the next seat gets more places where stepping would miss t
 }
 
 test "stepping around a circle closes it with the same gap as the others" {
-  request = Request { diameters: List.filled(30, 1.8), radius: 10, arc: 360, min_metal: 0.2 }
+  request = ring(List.filled(30, 1.8), 10, 360, 0.2)
   stones = walls.set_by_stepping(request, 10, plan(request).seats.map(seat => seat.to_next))
   closing_gap = walls.metal_between(stones[29], stones[0])
   expect (closing_gap - walls.metal_between(stones[0], stones[1])).abs() <= 0.01
@@ -202,7 +209,7 @@ test "the minimum can be raised right up to the gap, and no further" (
 
   // Stop short of 360°, or close the circle, so that the ends' wall isn't the thinnest.
   span: Arc = if arc > 270 { 360 } else { Degrees(arc) }
-  gap = solver.solve(Request { diameters, radius: 14, arc: span, min_metal: 0 }).gap
+  gap = solver.solve(ring(diameters, 14, span, 0)).gap
   expect planned(diameters, 14, span, gap).seats.size == stones.size
   expect planned(diameters, 14, span, gap + 0.000001) fails Refusal.thin_gap(_)
 }
@@ -214,7 +221,7 @@ test "on an open arc, the minimum can be raised right up to the thinnest wall" (
   arc: OpenArc,
 ) {
   diameters: Diameters = stones.map(tenths => Mm.units(tenths * 100_000))
-  request = Request { diameters, radius: 14, arc: Degrees(arc), min_metal: 0 }
+  request = ring(diameters, 14, Degrees(arc), 0)
   wall = walls.thinnest(solved_stones(request, solver.solve(request))).metal
   expect plan(Request { ..request, min_metal: max(wall + 0.000001, 0) }) fails Refusal(
     :thin_gap(_) | :thin_wall(_, _, _)
@@ -235,22 +242,20 @@ test "a request is judged the same without its marks" (request: Request) {
 }
 
 test "a surface scales the distances, and leaves the gap and the angles" {
-  expect plan(Request { diameters: [7, 3, 11], radius: 5, arc: 360, min_metal: 0.2 }, 10)
-    == Layout {
-      gap: 1,
-      seats: [
-        Seat { diameter: 7, angle: 0, along: 0, to_next: 12 },
-        Seat { diameter: 3, angle: 73.74, along: 12.87, to_next: 16 },
-        Seat { diameter: 11, angle: 180, along: 31.416, to_next: 20 },
-      ],
-      surface: 10,
-    }
+  expect planned([7, 3, 11], 5, 360, 0.2, surface: 10) == Layout {
+    gap: 1,
+    seats: [
+      Seat { diameter: 7, angle: 0, along: 0, to_next: 12 },
+      Seat { diameter: 3, angle: 73.74, along: 12.87, to_next: 16 },
+      Seat { diameter: 11, angle: 180, along: 31.416, to_next: 20 },
+    ],
+    surface: 10,
+  }
 }
 
 test "a distance on a surface is the nearest, even if it's almost a tie" {
   // The arc is 10.4734995 mm long.
-  request = Request { diameters: [2, 4], radius: 10, arc: 30.004366, min_metal: 0.2 }
-  expect plan(request, 20).seats[1].along == 10.473
+  expect planned([2, 4], 10, 30.004366, 0.2, surface: 20).seats[1].along == 10.473
 }
 
 // In thousandths of a millimeter, and well within the width of a circle of radius 10.
@@ -268,23 +273,22 @@ test "every distance is the nearest, on either side of a tie" (below: Mark) {
 
 fn pair_apart(radians: F64, surface: Surface?) -> List<Seat> {
   arc = Degrees.from_float(radians.to_degrees(), :half_even) else panic("it's at most 180°")
-  plan(Request { diameters: [1, 1], radius: 10, arc, min_metal: 0 }, surface).seats
+  planned([1, 1], 10, arc, 0, surface).seats
 }
 
 test "a small surface gets more places only where its rounding would thin a wall" {
   // The gap is 0.2 mm. Three places are 0.0004 mm short, which is 0.002 mm at the centers.
-  request = Request { diameters: [9.8, 9.8], radius: 10, arc: 60, min_metal: 0.2 }
-  expect plan(request, 2.00041).seats[0].to_next == 2.0004
-  expect plan(request, 2).seats[1].along == 2.0944
+  expect planned([9.8, 9.8], 10, 60, 0.2, surface: 2.00041).seats[0].to_next == 2.0004
+  expect planned([9.8, 9.8], 10, 60, 0.2, surface: 2).seats[1].along == 2.0944
 
-  with_spare = Request { ..request, min_metal: 0.198 }
-  expect plan(with_spare, 2.00041).seats[0].to_next == 2
-  expect plan(with_spare, 2).seats[1].along == 2.094
+  // This minimum leaves that much to spare.
+  expect planned([9.8, 9.8], 10, 60, 0.198, surface: 2.00041).seats[0].to_next == 2
+  expect planned([9.8, 9.8], 10, 60, 0.198, surface: 2).seats[1].along == 2.094
 }
 
 test "a small surface gets more places where its rounding would make the gaps unequal" {
   // Three places would take about 0.036 mm off a gap, and four over 0.005 mm.
-  seats = plan(Request { diameters: [2, 2, 2], radius: 100, arc: 6, min_metal: 0 }, 1).seats
+  seats = planned([2, 2, 2], 100, 6, 0, surface: 1).seats
   expect seats.map(seat => seat.along) == [0, 0.05236, 0.10472]
   expect seats.filter_map(seat => seat.to_next) == [0.05235, 0.05235]
 }
@@ -294,7 +298,7 @@ test "a long run of steps keeps the minimum, on a surface that's a millionth of 
   var diameters: List<Length> = List.filled(3002, 1)
   diameters[0] = 900_000
   diameters[3001] = 900_000
-  request = Request { diameters, radius: 900_000, arc: 60, min_metal: 0 }
+  request = ring(diameters, 900_000, 60, 0)
   stones = walls.set_by_stepping(request, 1, plan(request, 1).seats.map(seat => seat.to_next))
   expect walls.metal_between(stones[0], stones[3001]) >= -0.001
 }
@@ -323,7 +327,7 @@ test "a surface on the circle of centers gives the same marks as none" (request:
 
 test "a wall is only worse than a thin gap if it reads as less" {
   // The centers make a hexagon with sides of 10 mm, and the gap is 0.1005 mm.
-  request = Request { diameters: List.filled(6, 9.8995), radius: 10, arc: 300, min_metal: 0.2 }
+  request = ring(List.filled(6, 9.8995), 10, 300, 0.2)
   expect worse_wall(request) is none
 
   // The ends have 0.1002 mm between them, and then 0.0999 mm.
@@ -336,7 +340,7 @@ test "a worse wall can be between any two stones of a full circle" {
   // The centers make a square, so the large stones are opposite each other.
   first: Size = each(0, 1)
   diameters: Diameters = if first == 0 { [21, 7, 21, 7] } else { [7, 21, 7, 21] }
-  expect worse_wall(Request { diameters, radius: 10, arc: 360, min_metal: 0.2 }) == WorseWall {
+  expect worse_wall(ring(diameters, 10, 360, 0.2)) == WorseWall {
     stone: first,
     other: first + 2,
     shortfall: Shortfall { metal: -1, missing: 1.2 },
@@ -345,11 +349,11 @@ test "a worse wall can be between any two stones of a full circle" {
 
 test "no wall is worse if all of them are gaps, or if the refusal isn't for a thin gap" {
   request = each(
-    Request { diameters: [12, 12], radius: 10, arc: 60, min_metal: 0.2 },
-    Request { diameters: [7, 3, 11], radius: 5, arc: 360, min_metal: 2 },
-    Request { diameters: [10.5, 2, 10.5], radius: 10, arc: 300, min_metal: 0.2 },
-    Request { diameters: [9, 1, 1, 9], radius: 10, arc: 5, min_metal: 0.2 },
-    Request { diameters: [1, 5, 10], radius: 4, arc: 359, min_metal: 0.5 },
+    ring([12, 12], 10, 60, 0.2),
+    ring([7, 3, 11], 5, 360, 2),
+    ring([10.5, 2, 10.5], 10, 300, 0.2),
+    ring([9, 1, 1, 9], 10, 5, 0.2),
+    ring([1, 5, 10], 4, 359, 0.5),
   )
   expect not accepts(request) and worse_wall(request) is none
 }

@@ -1,8 +1,9 @@
 // Each expected answer here comes from a figure whose sides are known without solving anything.
+import ./helpers { ring }
 import ./request { Arc, Diameters, Length }
 
 fn solved(diameters: Diameters, radius: Length, arc: Arc) -> Solution {
-  solve(Request { diameters, radius, arc, min_metal: 0 })
+  solve(ring(diameters, radius, arc, 0))
 }
 
 fn Solution.matches(self, gap: Mm, angles: [F64]) -> Bool {

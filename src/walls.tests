@@ -1,3 +1,4 @@
+import ./helpers { ring }
 import ./request { Arc }
 
 // On a circle of radius 10, these are 10 mm apart, with 7 mm of metal between them.
@@ -33,7 +34,7 @@ test "the thinnest wall is found, even if it's only a millionth thinner than ano
 }
 
 test "the wall from the last stone to the first is only a gap in a full circle" {
-  circle = Request { diameters: [2, 2, 2, 2], radius: 10, arc: 360, min_metal: 0 }
+  circle = ring([2, 2, 2, 2], 10, 360, 0)
   stones = set_by_angle(circle, [0, 60, 180, 360])
   expect thinnest_besides_gaps(circle, stones) == Wall { stone: 1, other: 3, metal: 8 }
   expect thinnest_besides_gaps(Request { ..circle, arc: 359 }, stones)
@@ -41,7 +42,7 @@ test "the wall from the last stone to the first is only a gap in a full circle" 
 }
 
 test "each way of marking sets the stones of a 6-8-10 triangle 1 mm apart" {
-  request = Request { diameters: [7, 3, 11], radius: 5, arc: 360, min_metal: 0 }
+  request = ring([7, 3, 11], 5, 360, 0)
   stones = each(
     set_by_angle(request, [0, 73.739795, 180]),
     set_by_distance_along(request, 5, [0, 6.435011, 15.707963]),
@@ -56,7 +57,7 @@ test "each way of marking sets the stones of a 6-8-10 triangle 1 mm apart" {
 }
 
 test "the check notices steps that add up to an unequal closing gap, or to a missed seat" {
-  hexagon = Request { diameters: List.filled(6, 3), radius: 10, arc: 360, min_metal: 0 }
+  hexagon = ring(List.filled(6, 3), 10, 360, 0)
   angles: List<Degrees> = [0, 60, 120, 180, 240, 300]
   expect stepping_agrees(hexagon, 10, angles, List.filled(6, each(9.9992, 10, 10.0008)), 7)
 
@@ -71,7 +72,7 @@ test "the check notices steps that add up to an unequal closing gap, or to a mis
 // Checks seats at these angles, on a circle of radius 10.
 fn fills(arc: Arc, angles: [Degrees]) -> Bool {
   seats = angles.map(angle => Seat { ..first, angle, along: as_distance(arc_length(10, angle)) })
-  fills_arc(Request { diameters: angles.map(_ => 2), radius: 10, arc, min_metal: 0 }, 10, seats)
+  fills_arc(ring(angles.map(_ => 2), 10, arc, 0), 10, seats)
 }
 
 test "the check notices seats that start late, stop short, overrun, turn back or go around twice" {
@@ -85,13 +86,13 @@ test "the check notices seats that start late, stop short, overrun, turn back or
 }
 
 test "the check notices a distance along the circle that isn't at its angle" {
-  request = Request { diameters: [2, 4], radius: 10, arc: 60, min_metal: 0 }
+  request = ring([2, 4], 10, 60, 0)
   expect fills_arc(request, 10, [first, second])
   expect not fills_arc(request, 10, [first, Seat { ..second, along: each(10.47, 52.36) }])
 }
 
 test "on a large circle, the check measures the end of the arc in millimeters" {
-  request = Request { diameters: [2, 4], radius: 1000, arc: 60, min_metal: 0 }
+  request = ring([2, 4], 1000, 60, 0)
   expect fills_arc(request, 1000, [first, Seat { ..second, along: 1047.198 }])
   expect not fills_arc(request, 1000, [first, Seat { ..second, angle: 59.9995, along: 1047.189 }])
 }
@@ -105,7 +106,7 @@ test "marks on a surface are judged by the gap that they leave between the stone
 }
 
 test "Angle and Along are compared on the smaller of the two circles" {
-  request = Request { diameters: [2, 4], radius: 10, arc: 60, min_metal: 0 }
+  request = ring([2, 4], 10, 60, 0)
   expect fills_arc(request, 1, [first, Seat { ..second, along: 1.048 }])
   expect not fills_arc(request, 1, [first, Seat { ..second, along: each(1.046, 1.049, 10.472) }])
   expect fills_arc(request, 100, [first, Seat { ..second, along: 104.729 }])
