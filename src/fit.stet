@@ -7,7 +7,7 @@
 // On a fixed circle, a longer arc widens the angle between any two stones. That thickens their wall
 // until they're opposite each other, and thins it from there on. So the accepted arcs are one run,
 // and a refusal tells which side of it an arc is on.
-import ./layout
+import ./judge
 import ./request { Degrees, Mm, Request }
 import ./solver
 import ./walls
@@ -28,7 +28,7 @@ pub fn with_arc(request: Request, arc: Arc) -> Request {
 }
 
 spec fn is_accepted(request: Request) -> Bool {
-  layout.accepts(request) returns _ and layout.accepts(request)
+  judge.accepts(request) returns _ and judge.accepts(request)
 }
 
 // Steps count hundredths of a millimeter, and tenths of a degree. One that's out of range isn't
@@ -50,12 +50,12 @@ fn solved(request: Request) -> solver.Solution {
 fn is_too_small(request: Request) -> Bool {
   claim if result { not is_accepted(request) }
 
-  match layout.refusal(request) {
+  match judge.refusal(request) {
     none => false
     some(:thin_gap(_) | :crowded(_)) => true
     some(:sparse) => solver.is_plainly_sparse(request)
     some(:thin_wall(stone, other, _)) => {
-      stones = layout.solved_stones(request, solved(request))
+      stones = judge.solved_stones(request, solved(request))
       walls.is_plainly_thin(request, stones[stone], stones[other])
     }
   }
@@ -100,7 +100,7 @@ pub fn smallest_radius(request: Request) -> Radius? {
   // For a ring of any real size, the first of these is accepted.
   for step in too_small + 1..=max_radius.units {
     radius = Radius.units(step)
-    if layout.accepts(with_radius(request, radius)) { return radius }
+    if judge.accepts(with_radius(request, radius)) { return radius }
   }
 
   none
@@ -110,7 +110,7 @@ pub fn smallest_radius(request: Request) -> Radius? {
 fn is_too_short(request: Request) -> Bool {
   claim if result { not is_accepted(request) }
 
-  match layout.refusal(request) {
+  match judge.refusal(request) {
     none | some(:sparse) => false
     some(:thin_gap(_) | :crowded(_)) => true
     some(:thin_wall(stone, other, _)) => {
@@ -161,7 +161,7 @@ pub fn shortest_arc(request: Request) -> Arc? {
   }
 
   arc = Arc.units(long_enough)
-  if arc <= max_arc and layout.accepts(with_arc(request, arc)) { arc } else { none }
+  if arc <= max_arc and judge.accepts(with_arc(request, arc)) { arc } else { none }
 }
 
 // The arc is accepted, and the next step toward the request's own is refused, or else passes it.
@@ -184,7 +184,7 @@ fn nearest_arc(request: Request) -> Arc? {
   if own < shortest { return shortest }
 
   longer = (own - shortest).units.partition_point(extra => {
-    layout.accepts(with_arc(request, shortest + Arc.units(extra + 1)))
+    judge.accepts(with_arc(request, shortest + Arc.units(extra + 1)))
   })
 
   shortest + Arc.units(longer)

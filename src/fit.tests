@@ -1,4 +1,5 @@
 import ./helpers { ring }
+import ./layout
 import ./request { Diameters, Length, Thickness }
 
 fn radius_for(diameters: Diameters, arc: Degrees, min_metal: Thickness) -> Radius? {
@@ -23,7 +24,7 @@ test "the radius leaves room between stones that aren't neighbors" {
 
 test "the radius is large enough to keep neighbors within 180°" {
   // The gap is 1 mm when these make a 6-8-10 triangle, which has two of them opposite each other.
-  expect layout.refusal(ring([7, 3, 11], 4.99, 360, 0)) == :sparse
+  expect judge.refusal(ring([7, 3, 11], 4.99, 360, 0)) == :sparse
   expect radius_for([7, 3, 11], 360, 0) == 5
 }
 
@@ -73,14 +74,14 @@ test "the offered arc is the nearest, even to one that's between two steps" {
 test "the smallest radius is found where rounding refuses a wall at some larger ones" {
   diameters: Diameters = [0.0352, 0.0321, 0.0399, 0.0215, 0.0092, 0.0052]
   request = ring(diameters, 452_103.36, 0.000015575, 0)
-  expect layout.refusal(request) is some(:thin_wall(_, _, _))
+  expect judge.refusal(request) is some(:thin_wall(_, _, _))
   expect smallest_radius(request) == 452_103.32
 }
 
 test "the smallest radius is found where rounding puts some larger ones past 180°" {
   diameters: Diameters = [0.127, 212_060.78, 0.127039]
   request = ring(diameters, 187_695.39, 359.998832, 0)
-  expect layout.refusal(request) == :sparse
+  expect judge.refusal(request) == :sparse
   expect smallest_radius(request) == 187_695.27
 }
 
@@ -109,7 +110,7 @@ fn SmallRing.request(self) -> Request {
 test "the arcs that are found are those that trying every arc gives" (drawn: SmallRing) {
   request = drawn.request()
   arcs = List.filled_by(3599, step => Arc.units(step + 1))
-  accepted = arcs.filter(arc => layout.accepts(with_arc(request, arc)))
+  accepted = arcs.filter(arc => judge.accepts(with_arc(request, arc)))
   expect shortest_arc(request) == accepted.first()
 
   if request.is_full_circle() or gets_layout(request) { return }
@@ -120,7 +121,7 @@ test "the radius that's found is the one that trying every radius gives" (drawn:
   request = Request { ..drawn.request(), arc: each(drawn.request().arc, 360) }
   radii = List.filled_by(2000, step => Radius.units(step + 1))
   found = smallest_radius(request)
-  match radii.first_where(radius => layout.accepts(with_radius(request, radius))) {
+  match radii.first_where(radius => judge.accepts(with_radius(request, radius))) {
     some(radius) => expect found == radius
     none => expect found is not some(radius) or radius > 20
   }

@@ -1,9 +1,20 @@
 // What the tests share. The expected words are written out here, and never taken from report.stet.
 import server/scenarios { CommandResult }
-import ./request { Arc, Diameters, Length, Request, Thickness }
+import ./layout { Layout, plan }
+import ./request { Arc, Diameters, Length, Request, Surface, Thickness }
 
 pub fn ring(diameters: Diameters, radius: Length, arc: Arc, min_metal: Thickness) -> Request {
   Request { diameters, radius, arc, min_metal }
+}
+
+pub fn planned(
+  diameters: Diameters,
+  radius: Length,
+  arc: Arc,
+  min_metal: Thickness,
+  surface: Surface? = none,
+) -> Layout {
+  plan(ring(diameters, radius, arc, min_metal), surface)
 }
 
 // `marks` runs from the heading to the last stone's row. `surface` is its radius, as it's printed.

@@ -1,5 +1,6 @@
 // Turns a request into the marks to make, or refuses it.
-import ./request { Degrees, Distance, Length, Mm, Request, Surface, as_distance }
+import ./judge { Refusal }
+import ./request { Degrees, Distance, Length, Mm, Request, Surface, as_distance, length_places }
 import ./solver
 import ./walls
 
@@ -14,25 +15,10 @@ pub data Seat {
 // The marks are on `surface`, or else on the circle of centers.
 pub data Layout { gap: Mm, seats: List<Seat>, surface: Surface? = none }
 
-pub type Refusal =
-  | thin_gap(Shortfall)
-  // The gap is enough, but these two stones come closer than that.
-  | thin_wall(stone: Size, other: Size, Shortfall)
-  | crowded(Shortfall)  // No gap fills the arc, so this is the least that it falls short by.
-  | sparse              // Neighbors would be more than half the circle apart.
-
-// How much metal there would be, which is negative for an overlap, and how much more is needed.
-pub data Shortfall { metal: Mm, missing: Mm }
-
-// Two stones that aren't neighbors, and fall further short than a gap that's too thin itself.
-pub data WorseWall { stone: Size, other: Size, shortfall: Shortfall }
-
 // From one center to the next, in mm.
 type Step = Decimal(9)
 
-const length_places = 3
 const min_angle_places = 3
-const max_angle_places = 12
 
 // How far rounding its angle may move a seat, in mm. A wall then changes by at most 0.0005 mm.
 const max_shift = 0.00025
@@ -42,15 +28,6 @@ const distance_allowance: Mm = 0.001
 
 // On a larger circle, even nine places can be too few for a step of nearly 180°.
 const max_stepping_radius: Mm = 500
-
-// Rounds the metal down, so that a shortfall never looks smaller than it is.
-fn shortfall(request: Request, metal: Mm) -> Shortfall {
-  claim result.metal + result.missing == request.min_metal
-  claim 0 <= result.missing - (request.min_metal - metal) < 0.001
-
-  shown = metal.round(length_places, :floor) else panic("a wall is a few kilometers at most")
-  Shortfall { metal: shown, missing: request.min_metal - shown }
-}
 
 fn rounded<D: Decimal>(length: D, places: Int) -> D {
   length.round(places, :half_even) else panic("a mark is a few kilometers at most")
@@ -69,26 +46,14 @@ fn stated_gap(gap: Mm, min_metal: Mm) -> Mm {
   gap
 }
 
-fn rounded_angles(solution: solver.Solution, places: Int) -> List<Degrees> {
-  solution.angles.map(angle => {
-    Degrees.from_float(angle, :half_even)?.round(places, :half_even)
-      else panic("an angle is at most 360°")
-  })
-}
-
-// The stones where the solver put them, before any mark is rounded for printing.
-pub fn solved_stones(request: Request, solution: solver.Solution) -> List<walls.Stone> {
-  walls.set_by_angle(request, rounded_angles(solution, max_angle_places))
-}
-
 // Rounds the angles to the fewest places that leave each seat in place, and no wall thinner than
 // the minimum. A large circle needs more of them, and so does a wall with nothing to spare.
 fn mark_angles(request: Request, solution: solver.Solution) -> List<Degrees> {
   claim result.size == solution.angles.size
   claim walls.all_leave(walls.set_by_angle(request, result), request.min_metal)
 
-  for places in min_angle_places..=max_angle_places {
-    angles = rounded_angles(solution, places)
+  for places in min_angle_places..=Degrees.places {
+    angles = solution.rounded_angles(places)
     stay_in_place = every stone in 0..angles.size {
       turned = F64(angles[stone]) - solution.angles[stone]
       F64(request.radius) * turned.abs().to_radians() <= max_shift
@@ -244,79 +209,6 @@ fn mark_seats(request: Request, surface: Length, solution: solver.Solution, gap:
   })
 }
 
-fn refusal_for(request: Request, unsolvable: solver.Unsolvable) -> Refusal {
-  if unsolvable.cause == :sparse and unsolvable.max_gap >= request.min_metal { return :sparse }
-
-  // This is an upper bound, so rounding it down would make it false.
-  :crowded(Shortfall { metal: unsolvable.max_gap, missing: request.min_metal - unsolvable.max_gap })
-}
-
-// Makes every refusal, so that a size can be judged without working out its marks.
-fn accepted_solution(request: Request) -> solver.Solution {
-  solution = solver.solve(request) catch unsolvable { fail refusal_for(request, unsolvable) }
-  if solution.gap < request.min_metal { fail Refusal.thin_gap(shortfall(request, solution.gap)) }
-
-  wall = walls.thinnest(solved_stones(request, solution))
-  if wall.metal < request.min_metal {
-    fail Refusal.thin_wall(wall.stone, wall.other, shortfall(request, wall.metal))
-  }
-
-  solution
-}
-
-// Returns none if the request gets a layout.
-pub fn refusal(request: Request) -> Refusal? {
-  claim if accepts(request) returns is_accepted { is_accepted == (result is none) }
-
-  _ = accepted_solution(request) catch reason { return reason }
-  none
-}
-
-// If the gap is too thin, returns the thinnest other wall, so long as that reads as thinner still.
-// It isn't part of the Refusal, so that a search can reject a thin gap without trying every pair.
-pub fn worse_wall(request: Request) -> WorseWall? {
-  claim if solver.solve(request) fails _ { result is none }
-  claim if solver.solve(request) returns solution {
-    if solution.gap < request.min_metal
-        and walls.thinnest_besides_gaps(request, solved_stones(request, solution)) is some(wall)
-        and wall.metal < shortfall(request, solution.gap).metal {
-      result is some(worse)
-        and (worse.stone, worse.other) == (wall.stone, wall.other)
-        and 0 <= wall.metal - worse.shortfall.metal < 0.001
-        and worse.shortfall.metal + worse.shortfall.missing == request.min_metal
-    } else {
-      result is none
-    }
-  }
-
-  // After a thin gap, no other two stones fall further short than the jeweler is told.
-  claim if solver.solve(request) returns solution and solution.gap < request.min_metal {
-    told = if result is some(worse) { worse.shortfall } else { shortfall(request, solution.gap) }
-    stones = solved_stones(request, solution)
-    every other in 0..stones.size {
-      every stone in 0..other {
-        walls.is_gap(request, stone, other)
-          or request.min_metal - walls.metal_between(stones[stone], stones[other]) <= told.missing
-      }
-    }
-  }
-
-  solution = solver.solve(request) catch _ { return none }
-  if solution.gap >= request.min_metal { return none }
-
-  wall = try walls.thinnest_besides_gaps(request, solved_stones(request, solution))
-  short = shortfall(request, wall.metal)
-  if short.metal >= shortfall(request, solution.gap).metal { return none }
-  WorseWall { stone: wall.stone, other: wall.other, shortfall: short }
-}
-
-// This is quicker than `refusal`, since it stops at the first wall that's too thin.
-pub fn accepts(request: Request) -> Bool {
-  solution = solver.solve(request) catch _ { return false }
-  solution.gap >= request.min_metal
-    and walls.all_leave(solved_stones(request, solution), request.min_metal)
-}
-
 // Stone i's gap is measured to the next stone, and the last stone's to the first in a full circle.
 spec fn has_equal_gaps(request: Request, surface: Length, layout: Layout) -> Bool {
   count = layout.seats.size
@@ -332,7 +224,7 @@ pub fn plan(request: Request, surface: Surface? = none) -> Layout {
   // Distances are measured on the surface, if there is one.
   spec measured_at = if surface is some(radius) { radius } else { request.radius }
 
-  claim if accepts(request) returns is_accepted { succeeds == is_accepted }
+  claim if judge.accepts(request) returns is_accepted { succeeds == is_accepted }
 
   // The surface has no part in the gap or the angles.
   claim if succeeds {
@@ -432,7 +324,7 @@ pub fn plan(request: Request, surface: Surface? = none) -> Layout {
   claim if solver.solve(request) returns solution {
     if solution.gap < request.min_metal {
       fails Refusal(:thin_gap(short))
-        and short == shortfall(request, solution.gap)
+        and short == judge.shortfall(request, solution.gap)
         and 0 <= solution.gap - short.metal < 0.001
     }
   }
@@ -440,7 +332,7 @@ pub fn plan(request: Request, surface: Surface? = none) -> Layout {
   // If it's enough, only a thinner wall is refused, and the refusal has that wall and its stones.
   claim if solver.solve(request) returns solution {
     if solution.gap >= request.min_metal {
-      wall = walls.thinnest(solved_stones(request, solution))
+      wall = walls.thinnest(judge.solved_stones(request, solution))
       if wall.metal >= request.min_metal {
         succeeds
       } else {
@@ -460,7 +352,7 @@ pub fn plan(request: Request, surface: Surface? = none) -> Layout {
     }
   }
 
-  solution = accepted_solution(request)
+  solution = judge.accepted_solution(request)
   gap = stated_gap(solution.gap, request.min_metal)
   marked = request.marked_radius(surface)
   seats = mark_seats(request, marked, solution, gap)

@@ -5,6 +5,7 @@ import cli
 import io
 import system
 import ./fit
+import ./judge
 import ./layout
 import ./report
 import ./request { Degrees, Mm, Request, Surface, nearest_mm }
@@ -133,14 +134,14 @@ fn Options.marked_surface(self) -> Surface? {
 
 const no_radius_line: LogLine = "ring-spacer: refused: no radius fits these stones over this arc"
 
-fn refusal_line(request: Request, refusal: layout.Refusal) -> LogLine {
+fn refusal_line(request: Request, refusal: judge.Refusal) -> LogLine {
   claim Str(result)
     == "ring-spacer: refused: {Str(system.unquoted_line(report.describe_refusal(request, refusal)))}"
 
   "ring-spacer: refused: {system.unquoted_line(report.describe_refusal(request, refusal))}"
 }
 
-fn worse_wall_line(request: Request, wall: layout.WorseWall) -> LogLine {
+fn worse_wall_line(request: Request, wall: judge.WorseWall) -> LogLine {
   claim if report.describe_refusal(
     request,
     :thin_wall(wall.stone, wall.other, wall.shortfall),
@@ -152,9 +153,9 @@ fn worse_wall_line(request: Request, wall: layout.WorseWall) -> LogLine {
   "ring-spacer: also, {system.unquoted_line(words)}"
 }
 
-fn refuse(request: Request, refusal: layout.Refusal) -> u8 {
+fn refuse(request: Request, refusal: judge.Refusal) -> u8 {
   code = io.report(1, refusal_line(request, refusal))
-  if layout.worse_wall(request) is some(wall) { Log.line(worse_wall_line(request, wall)) }
+  if judge.worse_wall(request) is some(wall) { Log.line(worse_wall_line(request, wall)) }
 
   for offer in report.describe_offers(fit.offers(request)) {
     Log.line("ring-spacer: {system.unquoted_line(offer)}")
@@ -201,7 +202,7 @@ fn main() -> u8 {
   claim after cli.read<Options>(_, _, _, _, _) returned given {
     match given.request() {
       none => result == 1 and any io.report(_, line) returned _ { line == no_radius_line }
-      some(asked) => if layout.plan(asked, given.marked_surface()) fails layout.Refusal(refused) {
+      some(asked) => if layout.plan(asked, given.marked_surface()) fails judge.Refusal(refused) {
         result == 1 and any io.report(_, line) returned _ { line == refusal_line(asked, refused) }
       } else {
         io.write_stdout called and result == if io.write_stdout returned _ { 0 } else { 3 }
@@ -211,7 +212,7 @@ fn main() -> u8 {
 
   // A thin gap never hides a worse wall.
   claim after cli.read<Options>(_, _, _, _, _) returned given {
-    if given.request() is some(asked) and layout.worse_wall(asked) is some(wall) {
+    if given.request() is some(asked) and judge.worse_wall(asked) is some(wall) {
       any Log.line(line) returned _ { line == worse_wall_line(asked, wall) }
     }
   }

@@ -2,7 +2,8 @@
 // ones that were checked.
 import unicode
 import ./fit { Offers }
-import ./layout { Layout, Refusal, Shortfall }
+import ./judge { Refusal, Shortfall }
+import ./layout { Layout }
 import ./request { Mm, Request }
 
 const min_places = 3

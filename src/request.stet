@@ -14,6 +14,9 @@ pub type Thickness = Mm where 0 <= it <= 1_000_000
 pub type Surface = Mm where 1 <= it <= 1_000_000  // the radius of the band where it's marked
 pub type Arc = Degrees where 0 < it <= 360
 
+// A length is rounded to this many places for printing, unless it needs more.
+pub const length_places = 3
+
 // Returns the nearest Mm to a length that was worked out in floats.
 pub fn nearest_mm(length: F64) -> Mm {
   claim if length.abs() <= 1e7 { (F64(result.units) - length * 1e6).abs() <= 0.51 }

@@ -2,11 +2,18 @@
 //
 // A chord c takes up an angle of 2 asin(c / 2R), which grows with c. Every chord grows with the
 // gap, so at most one gap makes the angles add up to the arc, and bisection finds it.
-import ./request { Mm, Request, nearest_mm }
+import ./request { Degrees, Mm, Request, nearest_mm }
 
 // `angles` has the angle of each stone's center, starting from 0, and `chords` has the distance
 // between the centers across each gap. The gap is negative if the stones overlap.
 pub data Solution { gap: Mm, angles: List<F64>, chords: List<F64> }
+
+pub fn Solution.rounded_angles(self, places: Int) -> List<Degrees> {
+  @angles.map(angle => {
+    Degrees.from_float(angle, :half_even)?.round(places, :half_even)
+      else panic("an angle is at most 360°")
+  })
+}
 
 // No gap fills the arc, and none above `max_gap` is possible.
 pub data Unsolvable { cause: Cause, max_gap: Mm }
