@@ -2,8 +2,15 @@
 //
 // Distances are marked on a circle of radius `surface`. Each seat is drilled from its mark along
 // the ring's radius, so the stones, and the metal between them, are on the circle of centers.
-import ./layout { Seat }
 import ./request { Degrees, Distance, Length, Mm, Request, as_distance, nearest_mm }
+
+// Where to drill one stone's seat. These are the numbers as they're printed.
+pub data Seat {
+  diameter: Length,
+  angle: Degrees,
+  along: Distance,     // around the circle, from the first stone's mark
+  to_next: Distance?,  // in a straight line, to the next stone's mark, if there is one
+}
 
 // `stone` and `other` are positions in the list of seats.
 pub data Wall { stone: Size, other: Size, metal: Mm }

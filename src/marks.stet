@@ -1,0 +1,204 @@
+// Rounds a solution to the numbers that are printed. Each gets the fewest places that keep the gaps
+// equal and the walls thick enough.
+import ./request { Degrees, Distance, Length, Mm, Request, as_distance, length_places }
+import ./solver
+import ./walls { Seat }
+
+// From one center to the next, in mm.
+type Step = Decimal(9)
+
+const min_angle_places = 3
+
+// How far rounding its angle may move a seat, in mm. A wall then changes by at most 0.0005 mm.
+const max_shift = 0.00025
+
+// How far below the minimum a wall may be, if it's marked by distance and not by angle.
+pub const distance_allowance: Mm = 0.001
+
+// On a larger circle, even nine places can be too few for a step of nearly 180°.
+const max_stepping_radius: Mm = 500
+
+fn rounded<D: Decimal>(length: D, places: Int) -> D {
+  length.round(places, :half_even) else panic("a mark is a few kilometers at most")
+}
+
+// Rounds the gap to the fewest places that don't take it below the minimum.
+pub fn stated_gap(gap: Mm, min_metal: Mm) -> Mm {
+  claim if gap >= min_metal { result >= min_metal }
+  claim -0.0005 <= result - gap <= 0.0005
+
+  for places in length_places..Mm.places {
+    stated = rounded(gap, places)
+    if stated >= min_metal { return stated }
+  }
+
+  gap
+}
+
+// Rounds the angles to the fewest places that leave each seat in place, and no wall thinner than
+// the minimum. A large circle needs more of them, and so does a wall with nothing to spare.
+pub fn mark_angles(request: Request, solution: solver.Solution) -> List<Degrees> {
+  claim result.size == solution.angles.size
+  claim walls.all_leave(walls.set_by_angle(request, result), request.min_metal)
+
+  for places in min_angle_places..=Degrees.places {
+    angles = solution.rounded_angles(places)
+    stay_in_place = every stone in 0..angles.size {
+      turned = F64(angles[stone]) - solution.angles[stone]
+      F64(request.radius) * turned.abs().to_radians() <= max_shift
+    }
+
+    if stay_in_place and walls.all_leave(walls.set_by_angle(request, angles), request.min_metal) {
+      return angles
+    }
+  }
+
+  panic("the angles leave a wall too thin")
+}
+
+fn nearest_distance(length: F64) -> Distance {
+  Distance.from_float(length, :half_even) else panic("a distance is a few kilometers at most")
+}
+
+// On the circle of centers, three places nearly always do: two roundings only pass the allowance if
+// both are almost ties. A smaller surface magnifies them.
+fn mark_alongs(
+  request: Request,
+  surface: Length,
+  solution: solver.Solution,
+  gap: Mm,
+) -> List<Distance> {
+  claim result.size == solution.angles.size
+  claim walls.all_leave(
+    walls.set_by_distance_along(request, surface, result),
+    request.min_metal - 0.001,
+  )
+
+  exact = solution.angles.map(angle => nearest_distance(F64(surface) * angle.to_radians()))
+  for places in length_places..=Distance.places {
+    alongs = exact.map(along => rounded(along, places))
+    stones = walls.set_by_distance_along(request, surface, alongs)
+    if not walls.has_gaps(request, stones, gap) { continue }
+    if walls.all_leave(stones, request.min_metal - distance_allowance) { return alongs }
+  }
+
+  panic("the distances along the circle leave unequal gaps or a wall too thin")
+}
+
+// Extra places are rounded down, and from just under the chord. Stepping then stops short of the
+// first stone, even across nearly 180°, where a chord's last digit moves a seat a long way.
+fn rounded_step(chord: F64, places: Int) -> Distance {
+  exact = Step.from_float(chord, :half_even) else panic("a chord is a few kilometers at most")
+  step = if places == length_places {
+    exact.round(places, :half_even)
+  } else {
+    (exact - Step.units(1)).round(places, :floor)
+  }
+
+  as_distance(step else panic("a chord is a few kilometers at most"))
+}
+
+// How far under its chord a step on a surface starts, as a share of it. That's a few floats.
+const step_margin = 1e-15
+
+// Rounds as `rounded_step` does, with a margin that scales with the surface.
+fn rounded_surface_step(chord: F64, places: Int) -> Distance {
+  if places == length_places { return rounded(nearest_distance(chord), places) }
+
+  Distance.from_float(chord * (1.0 - step_margin), :floor)?.round(places, :floor)
+    else panic("a chord is a few kilometers at most")
+}
+
+// Returns the step across each gap, given the chords between the centers.
+fn rounded_steps(radius: Length, surface: Length, chords: [F64], places: Int) -> List<Distance> {
+  if surface == radius { return chords.map(chord => rounded_step(chord, places)) }
+
+  // A tiny surface can magnify even the last place enough for a long run of steps to thin a wall.
+  // So with no place left to add, each short step makes up what was rounded off the one before.
+  var steps = List<Distance>(), owed = 0.0
+  for chord in chords {
+    makes_up = places == Distance.places and chord <= F64(radius)
+    wanted = chord * F64(surface) / F64(radius) + if makes_up { owed } else { 0.0 }
+    step = rounded_surface_step(wanted, places)
+    if makes_up { owed = wanted - F64(step) }
+    steps.push(step)
+  }
+
+  steps
+}
+
+// Returns true if each step leaves the gap, and enough metal, when it's taken by itself.
+fn each_step_fits(request: Request, surface: Length, steps: [Distance], gap: Mm) -> Bool {
+  every stone, step in steps {
+    (diameter, next) = (request.diameters[stone], request.diameters[request.next_stone(stone)])
+    metal = walls.metal_across(request.radius, surface, step, diameter, next)
+    walls.is_near_gap(metal, gap) and metal >= request.min_metal - distance_allowance
+  }
+}
+
+// Someone who steps from seat to seat adds up the rounding of every step, which moves the later
+// seats and ends up in the gap that closes a circle. So many steps, or one of nearly 180°, can need
+// more places.
+fn mark_to_nexts(
+  request: Request,
+  surface: Length,
+  solution: solver.Solution,
+  angles: [Degrees],
+  gap: Mm,
+) -> List<Distance?> {
+  claim result.size == request.diameters.size
+  claim walls.all_leave(walls.set_by_stepping(request, surface, result), request.min_metal - 0.001)
+  claim if request.radius <= 500 { walls.stepping_agrees(request, surface, angles, result, gap) }
+
+  max_places = if surface == request.radius { Step.places } else { Distance.places }
+  for places in length_places..=max_places {
+    steps = rounded_steps(request.radius, surface, solution.chords, places)
+    if not each_step_fits(request, surface, steps, gap) { continue }
+
+    to_nexts: List<Distance?> = List.filled_by(request.diameters.size, stone => steps.get(stone))
+    is_best_possible = places == max_places and request.radius > max_stepping_radius
+    if not (is_best_possible or walls.stepping_agrees(request, surface, angles, to_nexts, gap)) {
+      continue
+    }
+
+    stones = walls.set_by_stepping(request, surface, to_nexts)
+    if walls.all_leave(stones, request.min_metal - distance_allowance) { return to_nexts }
+  }
+
+  panic("stepping from seat to seat misses a seat or leaves a wall too thin")
+}
+
+// Each number is rounded from the solution, and not from another mark, so errors don't add up.
+pub fn mark_seats(
+  request: Request,
+  surface: Length,
+  solution: solver.Solution,
+  gap: Mm,
+) -> List<Seat> {
+  claim result.map(seat => seat.diameter) == request.diameters
+  claim result.map(seat => seat.angle) == mark_angles(request, solution)
+  claim result.map(seat => seat.to_next)
+    == mark_to_nexts(request, surface, solution, mark_angles(request, solution), gap)
+  claim every other in 0..result.size {
+    every stone in 0..other {
+      walls.metal_by_angle(request.radius, result[stone], result[other]) >= request.min_metal
+    }
+  }
+
+  claim every other in 0..result.size {
+    every stone in 0..other {
+      walls.metal_by_distance_along(request.radius, surface, result[stone], result[other])
+        >= request.min_metal - 0.001
+    }
+  }
+
+  angles = mark_angles(request, solution)
+  alongs = mark_alongs(request, surface, solution, gap)
+  to_nexts = mark_to_nexts(request, surface, solution, angles, gap)
+  List.filled_by(request.diameters.size, stone => Seat {
+    diameter: request.diameters[stone],
+    angle: angles[stone],
+    along: alongs[stone],
+    to_next: to_nexts[stone],
+  })
+}
