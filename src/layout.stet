@@ -8,20 +8,46 @@ import ./walls { Seat }
 // The marks are on `surface`, or else on the circle of centers.
 pub data Layout { gap: Mm, seats: List<Seat>, surface: Surface? = none }
 
+fn checked_seats(
+  request: Request,
+  marked_radius: Length,
+  solution: solver.Solution,
+  gap: Mm,
+) -> List<Seat> {
+  seats = marks.mark_seats(request, marked_radius, solution, gap)
+  if not walls.fills_arc(request, marked_radius, seats) { panic("the seats don't fill the arc") }
+
+  for stone in 0..request.gap_count() {
+    seat = seats[stone]
+    next = seats[request.next_stone(stone)]
+    if not walls.leaves_gap(request.radius, marked_radius, seat, next, gap) {
+      panic("the marks don't give equal gaps")
+    }
+
+    step = seat.to_next else panic("a gap has a distance across it")
+    if walls.metal_across(request.radius, marked_radius, step, seat.diameter, next.diameter)
+        < request.min_metal - marks.distance_allowance {
+      panic("the distance to the next seat leaves a wall too thin")
+    }
+  }
+
+  seats
+}
+
 // Stone i's gap is measured to the next stone, and the last stone's to the first in a full circle.
-spec fn has_equal_gaps(request: Request, surface: Length, layout: Layout) -> Bool {
+spec fn has_equal_gaps(request: Request, marked_radius: Length, layout: Layout) -> Bool {
   count = layout.seats.size
   every stone in 0..count {
     if stone + 1 < count or request.arc == 360 {
       next = layout.seats[if stone + 1 < count { stone + 1 } else { 0 }]
-      walls.leaves_gap(request.radius, surface, layout.seats[stone], next, layout.gap)
+      walls.leaves_gap(request.radius, marked_radius, layout.seats[stone], next, layout.gap)
     }
   }
 }
 
 pub fn plan(request: Request, surface: Surface? = none) -> Layout {
   // Distances are measured on the surface, if there is one.
-  spec measured_at = if surface is some(radius) { radius } else { request.radius }
+  spec marked_radius = if surface is some(radius) { radius } else { request.radius }
 
   claim if judge.accepts(request) returns is_accepted { succeeds == is_accepted }
 
@@ -47,17 +73,17 @@ pub fn plan(request: Request, surface: Surface? = none) -> Layout {
 
   // Angle and Along mark the same place.
   claim if succeeds {
-    every seat in result.seats { walls.marks_one_place(request.radius, measured_at, seat) }
+    every seat in result.seats { walls.marks_one_place(request.radius, marked_radius, seat) }
   }
 
-  claim if succeeds { has_equal_gaps(request, measured_at, result) }
+  claim if succeeds { has_equal_gaps(request, marked_radius, result) }
 
   // Walking dividers gives the same seats and gaps, on any circle that's up to a meter across.
   claim if succeeds and request.radius <= 500 {
     angles = result.seats.map(seat => seat.angle)
     walls.stepping_agrees(
       request,
-      measured_at,
+      marked_radius,
       angles,
       result.seats.map(seat => seat.to_next),
       result.gap,
@@ -86,7 +112,7 @@ pub fn plan(request: Request, surface: Surface? = none) -> Layout {
       every stone in 0..other {
         walls.metal_by_distance_along(
           request.radius,
-          measured_at,
+          marked_radius,
           result.seats[stone],
           result.seats[other],
         ) >= request.min_metal - 0.001
@@ -97,7 +123,7 @@ pub fn plan(request: Request, surface: Surface? = none) -> Layout {
   // with dividers that are walked from the first seat to the last,
   claim if succeeds {
     walls.all_leave(
-      walls.set_by_stepping(request, measured_at, result.seats.map(seat => seat.to_next)),
+      walls.set_by_stepping(request, marked_radius, result.seats.map(seat => seat.to_next)),
       request.min_metal - 0.001,
     )
   }
@@ -108,7 +134,7 @@ pub fn plan(request: Request, surface: Surface? = none) -> Layout {
       if stone + 1 < result.seats.size or request.arc == 360 {
         next = result.seats[if stone + 1 < result.seats.size { stone + 1 } else { 0 }]
         seat.to_next is some(step)
-          and walls.metal_across(request.radius, measured_at, step, seat.diameter, next.diameter)
+          and walls.metal_across(request.radius, marked_radius, step, seat.diameter, next.diameter)
             >= request.min_metal - 0.001
       }
     }
@@ -153,30 +179,13 @@ pub fn plan(request: Request, surface: Surface? = none) -> Layout {
 
   solution = judge.accepted_solution(request)
   gap = marks.stated_gap(solution.gap, request.min_metal)
-  marked = request.marked_radius(surface)
-  seats = marks.mark_seats(request, marked, solution, gap)
-  if not walls.fills_arc(request, marked, seats) { panic("the seats don't fill the arc") }
-
-  for stone in 0..request.gap_count() {
-    seat = seats[stone]
-    next = seats[request.next_stone(stone)]
-    if not walls.leaves_gap(request.radius, marked, seat, next, gap) {
-      panic("the marks don't give equal gaps")
-    }
-
-    step = seat.to_next else panic("a gap has a distance across it")
-    if walls.metal_across(request.radius, marked, step, seat.diameter, next.diameter)
-        < request.min_metal - marks.distance_allowance {
-      panic("the distance to the next seat leaves a wall too thin")
-    }
-  }
-
+  seats = checked_seats(request, request.marked_radius(surface), solution, gap)
   Layout { gap, seats, surface }
 }
 
 pub proof fn surface_moves_no_stone(request: Request, surface: Surface) {
-  claim if plan(request) returns plain and plan(request, surface) returns marked {
-    marked.gap == plain.gap
-      and marked.seats.map(seat => seat.angle) == plain.seats.map(seat => seat.angle)
+  claim if plan(request) returns plain and plan(request, surface) returns on_surface {
+    on_surface.gap == plain.gap
+      and on_surface.seats.map(seat => seat.angle) == plain.seats.map(seat => seat.angle)
   }
 }

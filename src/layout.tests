@@ -58,9 +58,9 @@ test "any surface gives the same gap, angles or refusal" (request: Request, draw
     panic("a surface got a refused request its layout")
   }
 
-  marked = plan(request, surface)
-  expect marked.gap == plain.gap
-  expect marked.seats.map(seat => seat.angle) == plain.seats.map(seat => seat.angle)
+  on_surface = plan(request, surface)
+  expect on_surface.gap == plain.gap
+  expect on_surface.seats.map(seat => seat.angle) == plain.seats.map(seat => seat.angle)
 }
 
 test "a surface on the circle of centers gives the same marks as none" (request: Request) {

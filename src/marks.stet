@@ -64,20 +64,20 @@ fn nearest_distance(length: F64) -> Distance {
 // both are almost ties. A smaller surface magnifies them.
 fn mark_alongs(
   request: Request,
-  surface: Length,
+  marked_radius: Length,
   solution: solver.Solution,
   gap: Mm,
 ) -> List<Distance> {
   claim result.size == solution.angles.size
   claim walls.all_leave(
-    walls.set_by_distance_along(request, surface, result),
+    walls.set_by_distance_along(request, marked_radius, result),
     request.min_metal - 0.001,
   )
 
-  exact = solution.angles.map(angle => nearest_distance(F64(surface) * angle.to_radians()))
+  exact = solution.angles.map(angle => nearest_distance(F64(marked_radius) * angle.to_radians()))
   for places in length_places..=Distance.places {
     alongs = exact.map(along => rounded(along, places))
-    stones = walls.set_by_distance_along(request, surface, alongs)
+    stones = walls.set_by_distance_along(request, marked_radius, alongs)
     if not walls.has_gaps(request, stones, gap) { continue }
     if walls.all_leave(stones, request.min_metal - distance_allowance) { return alongs }
   }
@@ -110,15 +110,20 @@ fn rounded_surface_step(chord: F64, places: Int) -> Distance {
 }
 
 // Returns the step across each gap, given the chords between the centers.
-fn rounded_steps(radius: Length, surface: Length, chords: [F64], places: Int) -> List<Distance> {
-  if surface == radius { return chords.map(chord => rounded_step(chord, places)) }
+fn rounded_steps(
+  radius: Length,
+  marked_radius: Length,
+  chords: [F64],
+  places: Int,
+) -> List<Distance> {
+  if marked_radius == radius { return chords.map(chord => rounded_step(chord, places)) }
 
   // A tiny surface can magnify even the last place enough for a long run of steps to thin a wall.
   // So with no place left to add, each short step makes up what was rounded off the one before.
   var steps = List<Distance>(), owed = 0.0
   for chord in chords {
     makes_up = places == Distance.places and chord <= F64(radius)
-    wanted = chord * F64(surface) / F64(radius) + if makes_up { owed } else { 0.0 }
+    wanted = chord * F64(marked_radius) / F64(radius) + if makes_up { owed } else { 0.0 }
     step = rounded_surface_step(wanted, places)
     if makes_up { owed = wanted - F64(step) }
     steps.push(step)
@@ -128,10 +133,10 @@ fn rounded_steps(radius: Length, surface: Length, chords: [F64], places: Int) ->
 }
 
 // Returns true if each step leaves the gap, and enough metal, when it's taken by itself.
-fn each_step_fits(request: Request, surface: Length, steps: [Distance], gap: Mm) -> Bool {
+fn each_step_fits(request: Request, marked_radius: Length, steps: [Distance], gap: Mm) -> Bool {
   every stone, step in steps {
     (diameter, next) = (request.diameters[stone], request.diameters[request.next_stone(stone)])
-    metal = walls.metal_across(request.radius, surface, step, diameter, next)
+    metal = walls.metal_across(request.radius, marked_radius, step, diameter, next)
     walls.is_near_gap(metal, gap) and metal >= request.min_metal - distance_allowance
   }
 }
@@ -141,27 +146,33 @@ fn each_step_fits(request: Request, surface: Length, steps: [Distance], gap: Mm)
 // more places.
 fn mark_to_nexts(
   request: Request,
-  surface: Length,
+  marked_radius: Length,
   solution: solver.Solution,
   angles: [Degrees],
   gap: Mm,
 ) -> List<Distance?> {
   claim result.size == request.diameters.size
-  claim walls.all_leave(walls.set_by_stepping(request, surface, result), request.min_metal - 0.001)
-  claim if request.radius <= 500 { walls.stepping_agrees(request, surface, angles, result, gap) }
+  claim walls.all_leave(
+    walls.set_by_stepping(request, marked_radius, result),
+    request.min_metal - 0.001,
+  )
+  claim if request.radius <= 500 {
+    walls.stepping_agrees(request, marked_radius, angles, result, gap)
+  }
 
-  max_places = if surface == request.radius { Step.places } else { Distance.places }
+  max_places = if marked_radius == request.radius { Step.places } else { Distance.places }
   for places in length_places..=max_places {
-    steps = rounded_steps(request.radius, surface, solution.chords, places)
-    if not each_step_fits(request, surface, steps, gap) { continue }
+    steps = rounded_steps(request.radius, marked_radius, solution.chords, places)
+    if not each_step_fits(request, marked_radius, steps, gap) { continue }
 
     to_nexts: List<Distance?> = List.filled_by(request.diameters.size, stone => steps.get(stone))
     is_best_possible = places == max_places and request.radius > max_stepping_radius
-    if not (is_best_possible or walls.stepping_agrees(request, surface, angles, to_nexts, gap)) {
+    if not (is_best_possible
+        or walls.stepping_agrees(request, marked_radius, angles, to_nexts, gap)) {
       continue
     }
 
-    stones = walls.set_by_stepping(request, surface, to_nexts)
+    stones = walls.set_by_stepping(request, marked_radius, to_nexts)
     if walls.all_leave(stones, request.min_metal - distance_allowance) { return to_nexts }
   }
 
@@ -171,14 +182,14 @@ fn mark_to_nexts(
 // Each number is rounded from the solution, and not from another mark, so errors don't add up.
 pub fn mark_seats(
   request: Request,
-  surface: Length,
+  marked_radius: Length,
   solution: solver.Solution,
   gap: Mm,
 ) -> List<Seat> {
   claim result.map(seat => seat.diameter) == request.diameters
   claim result.map(seat => seat.angle) == mark_angles(request, solution)
   claim result.map(seat => seat.to_next)
-    == mark_to_nexts(request, surface, solution, mark_angles(request, solution), gap)
+    == mark_to_nexts(request, marked_radius, solution, mark_angles(request, solution), gap)
   claim every other in 0..result.size {
     every stone in 0..other {
       walls.metal_by_angle(request.radius, result[stone], result[other]) >= request.min_metal
@@ -187,14 +198,14 @@ pub fn mark_seats(
 
   claim every other in 0..result.size {
     every stone in 0..other {
-      walls.metal_by_distance_along(request.radius, surface, result[stone], result[other])
+      walls.metal_by_distance_along(request.radius, marked_radius, result[stone], result[other])
         >= request.min_metal - 0.001
     }
   }
 
   angles = mark_angles(request, solution)
-  alongs = mark_alongs(request, surface, solution, gap)
-  to_nexts = mark_to_nexts(request, surface, solution, angles, gap)
+  alongs = mark_alongs(request, marked_radius, solution, gap)
+  to_nexts = mark_to_nexts(request, marked_radius, solution, angles, gap)
   List.filled_by(request.diameters.size, stone => Seat {
     diameter: request.diameters[stone],
     angle: angles[stone],

@@ -1,7 +1,8 @@
 // Measures the metal between seats from their marks alone, as someone with the printout would.
 //
-// Distances are marked on a circle of radius `surface`. Each seat is drilled from its mark along
-// the ring's radius, so the stones, and the metal between them, are on the circle of centers.
+// Distances are marked on the circle at `marked_radius`, which is the band's surface or else the
+// circle of centers. Each seat is drilled from its mark along the ring's radius, so the stones, and
+// the metal between them, are always on the circle of centers.
 import ./request { Degrees, Distance, Length, Mm, Request, as_distance, nearest_mm }
 
 // Where to drill one stone's seat. These are the numbers as they're printed.
@@ -31,8 +32,8 @@ fn placed_at_angle(radius: Length, angle: Degrees, diameter: Length) -> Stone {
   placed(radius, F64(angle).to_radians(), diameter)
 }
 
-fn placed_along(radius: Length, surface: Length, along: Distance, diameter: Length) -> Stone {
-  placed(radius, F64(along) / F64(surface), diameter)
+fn placed_along(radius: Length, marked_radius: Length, along: Distance, diameter: Length) -> Stone {
+  placed(radius, F64(along) / F64(marked_radius), diameter)
 }
 
 pub fn set_by_angle(request: Request, angles: [Degrees]) -> List<Stone> {
@@ -43,27 +44,35 @@ pub fn set_by_angle(request: Request, angles: [Degrees]) -> List<Stone> {
   List.filled_by(angles.size, i => placed_at_angle(request.radius, angles[i], request.diameters[i]))
 }
 
-pub fn set_by_distance_along(request: Request, surface: Length, alongs: [Distance]) -> List<Stone> {
+pub fn set_by_distance_along(
+  request: Request,
+  marked_radius: Length,
+  alongs: [Distance],
+) -> List<Stone> {
   claim result.size == alongs.size and every i, stone in result {
-    identical(stone, placed_along(request.radius, surface, alongs[i], request.diameters[i]))
+    identical(stone, placed_along(request.radius, marked_radius, alongs[i], request.diameters[i]))
   }
 
   List.filled_by(
     alongs.size,
-    i => placed_along(request.radius, surface, alongs[i], request.diameters[i]),
+    i => placed_along(request.radius, marked_radius, alongs[i], request.diameters[i]),
   )
 }
 
-// Walks dividers around the surface, from each mark to the next. If rounding has opened them wider
-// than the surface, they mark its far side.
-pub fn set_by_stepping(request: Request, surface: Length, to_nexts: [Distance?]) -> List<Stone> {
+// Walks dividers from each mark to the next. If rounding has opened them wider than the marked
+// circle, they mark its far side.
+pub fn set_by_stepping(
+  request: Request,
+  marked_radius: Length,
+  to_nexts: [Distance?],
+) -> List<Stone> {
   claim result.size == to_nexts.size
 
   var stones = List<Stone>(), radians = 0.0
   for i, to_next in to_nexts {
     stones.push(placed(request.radius, radians, request.diameters[i]))
     if to_next is some(step) {
-      radians += 2.0 * min(F64(step) / (2.0 * F64(surface)), 1.0).asin()
+      radians += 2.0 * min(F64(step) / (2.0 * F64(marked_radius)), 1.0).asin()
     }
   }
 
@@ -103,12 +112,12 @@ pub fn is_plainly_thin(request: Request, stone: Stone, other: Stone) -> Bool {
 // Returns the metal between stones of these two diameters, if their marks are `step` apart.
 pub fn metal_across(
   radius: Length,
-  surface: Length,
+  marked_radius: Length,
   step: Distance,
   diameter: Length,
   other: Length,
 ) -> Mm {
-  chord = F64(step) * (F64(radius) / F64(surface))
+  chord = F64(step) * (F64(radius) / F64(marked_radius))
   nearest_mm(chord - F64(diameter) / 2.0 - F64(other) / 2.0)
 }
 
@@ -119,10 +128,15 @@ pub fn metal_by_angle(radius: Length, seat: Seat, other: Seat) -> Mm {
   )
 }
 
-pub fn metal_by_distance_along(radius: Length, surface: Length, seat: Seat, other: Seat) -> Mm {
+pub fn metal_by_distance_along(
+  radius: Length,
+  marked_radius: Length,
+  seat: Seat,
+  other: Seat,
+) -> Mm {
   metal_between(
-    placed_along(radius, surface, seat.along, seat.diameter),
-    placed_along(radius, surface, other.along, other.diameter),
+    placed_along(radius, marked_radius, seat.along, seat.diameter),
+    placed_along(radius, marked_radius, other.along, other.diameter),
   )
 }
 
@@ -139,21 +153,21 @@ pub fn has_gaps(request: Request, stones: [Stone], gap: Mm) -> Bool {
 }
 
 // Returns true if each of the three ways to mark `next` from `seat` leaves this gap.
-pub fn leaves_gap(radius: Length, surface: Length, seat: Seat, next: Seat, gap: Mm) -> Bool {
+pub fn leaves_gap(radius: Length, marked_radius: Length, seat: Seat, next: Seat, gap: Mm) -> Bool {
   claim if result {
     seat.to_next is some(distance)
       and -0.005
-        <= metal_across(radius, surface, distance, seat.diameter, next.diameter) - gap
+        <= metal_across(radius, marked_radius, distance, seat.diameter, next.diameter) - gap
         <= 0.005
       and -0.005 <= metal_by_angle(radius, seat, next) - gap <= 0.005
-      and -0.005 <= metal_by_distance_along(radius, surface, seat, next) - gap <= 0.005
+      and -0.005 <= metal_by_distance_along(radius, marked_radius, seat, next) - gap <= 0.005
   }
 
   to_next = seat.to_next else return false
   [
     metal_by_angle(radius, seat, next),
-    metal_by_distance_along(radius, surface, seat, next),
-    metal_across(radius, surface, to_next, seat.diameter, next.diameter),
+    metal_by_distance_along(radius, marked_radius, seat, next),
+    metal_across(radius, marked_radius, to_next, seat.diameter, next.diameter),
   ].all(metal => is_near_gap(metal, gap))
 }
 
@@ -164,12 +178,12 @@ const max_drift = 0.005
 // do, and leave this gap everywhere, including where a circle closes.
 pub fn stepping_agrees(
   request: Request,
-  surface: Length,
+  marked_radius: Length,
   angles: [Degrees],
   to_nexts: [Distance?],
   gap: Mm,
 ) -> Bool {
-  stepped = set_by_stepping(request, surface, to_nexts)
+  stepped = set_by_stepping(request, marked_radius, to_nexts)
   seated = set_by_angle(request, angles)
   lands_on_seats = every i, stone in stepped { center_distance(stone, seated[i]) <= max_drift }
   lands_on_seats and has_gaps(request, stepped, gap)
@@ -182,18 +196,23 @@ pub fn arc_length(radius: Length, angle: Degrees) -> Mm {
 
 // Angle and Along are within 0.001 mm of each other, on the surface or on the circle of centers,
 // whichever is smaller. The larger circle magnifies the rounding of one of them.
-pub spec fn marks_one_place(radius: Length, surface: Length, seat: Seat) -> Bool {
-  apart = seat.along.checked_sub(as_distance(arc_length(surface, seat.angle))) else return false
-  if surface <= radius {
+pub spec fn marks_one_place(radius: Length, marked_radius: Length, seat: Seat) -> Bool {
+  apart =
+    seat.along.checked_sub(as_distance(arc_length(marked_radius, seat.angle))) else return false
+  if marked_radius <= radius {
     -0.001 <= apart <= 0.001
   } else {
-    F64(apart.abs()) * F64(radius) / F64(surface) <= 0.001
+    F64(apart.abs()) * F64(radius) / F64(marked_radius) <= 0.001
   }
 }
 
-fn along_matches_angle(radius: Length, surface: Length, seat: Seat) -> Bool {
-  apart = (seat.along - as_distance(arc_length(surface, seat.angle))).abs()
-  if surface <= radius { apart <= 0.001 } else { F64(apart) * F64(radius) / F64(surface) <= 0.001 }
+fn along_matches_angle(radius: Length, marked_radius: Length, seat: Seat) -> Bool {
+  apart = (seat.along - as_distance(arc_length(marked_radius, seat.angle))).abs()
+  if marked_radius <= radius {
+    apart <= 0.001
+  } else {
+    F64(apart) * F64(radius) / F64(marked_radius) <= 0.001
+  }
 }
 
 // The seats start at 0°, and each is further on than the last, by half the circle at most.
@@ -215,15 +234,15 @@ pub spec fn reaches_end(request: Request, seats: [Seat]) -> Bool {
 }
 
 // Equal gaps alone would allow seats that stop short, turn back or go around twice.
-pub fn fills_arc(request: Request, surface: Length, seats: [Seat]) -> Bool {
+pub fn fills_arc(request: Request, marked_radius: Length, seats: [Seat]) -> Bool {
   claim if result { goes_forward(seats) and reaches_end(request, seats) }
   claim if result {
-    every seat in seats { marks_one_place(request.radius, surface, seat) }
+    every seat in seats { marks_one_place(request.radius, marked_radius, seat) }
   }
 
   last = seats.last() else return false
   in_order = every i in 1..seats.size { 0 < seats[i].angle - seats[i - 1].angle <= 180.001 }
-  marks_agree = seats.all(seat => along_matches_angle(request.radius, surface, seat))
+  marks_agree = seats.all(seat => along_matches_angle(request.radius, marked_radius, seat))
 
   left = request.arc - last.angle
   is_filled = if request.is_full_circle() {
