@@ -8,6 +8,8 @@ import ./walls { Seat }
 // The marks are on `surface`, or else on the circle of centers.
 pub data Layout { gap: Mm, seats: List<Seat>, surface: Surface? = none }
 
+// Each column is rounded by itself, and the angles with no regard to the gap. So this checks the
+// finished rows as a whole: that they fill the arc, and that all three columns give the same gaps.
 fn checked_seats(
   request: Request,
   marked_radius: Length,
@@ -22,12 +24,6 @@ fn checked_seats(
     next = seats[request.next_stone(stone)]
     if not walls.leaves_gap(request.radius, marked_radius, seat, next, gap) {
       panic("the marks don't give equal gaps")
-    }
-
-    step = seat.to_next else panic("a gap has a distance across it")
-    if walls.metal_across(request.radius, marked_radius, step, seat.diameter, next.diameter)
-        < request.min_metal - marks.distance_allowance {
-      panic("the distance to the next seat leaves a wall too thin")
     }
   }
 

@@ -13,7 +13,7 @@ const min_angle_places = 3
 const max_shift = 0.00025
 
 // How far below the minimum a wall may be, if it's marked by distance and not by angle.
-pub const distance_allowance: Mm = 0.001
+const distance_allowance: Mm = 0.001
 
 // On a larger circle, even nine places can be too few for a step of nearly 180°.
 const max_stepping_radius: Mm = 500
@@ -132,13 +132,27 @@ fn rounded_steps(
   steps
 }
 
-// Returns true if each step leaves the gap, and enough metal, when it's taken by itself.
-fn each_step_fits(request: Request, marked_radius: Length, steps: [Distance], gap: Mm) -> Bool {
-  every stone, step in steps {
+// Returns true if each To next leaves the gap, and enough metal, when it's taken by itself.
+fn each_step_fits(request: Request, marked_radius: Length, to_nexts: [Distance?], gap: Mm) -> Bool {
+  every stone in 0..request.gap_count() {
     (diameter, next) = (request.diameters[stone], request.diameters[request.next_stone(stone)])
-    metal = walls.metal_across(request.radius, marked_radius, step, diameter, next)
+    chord = to_nexts[stone] else panic("a gap has a distance across it")
+    metal = walls.metal_across(request.radius, marked_radius, chord, diameter, next)
     walls.is_near_gap(metal, gap) and metal >= request.min_metal - distance_allowance
   }
+}
+
+// The stone has a To next, which by itself takes no more than 0.001 mm off the minimum.
+spec fn leaves_metal_across(
+  request: Request,
+  marked_radius: Length,
+  stone: Size,
+  to_next: Distance?,
+) -> Bool {
+  (diameter, next) = (request.diameters[stone], request.diameters[request.next_stone(stone)])
+  to_next is some(chord)
+    and walls.metal_across(request.radius, marked_radius, chord, diameter, next)
+      >= request.min_metal - 0.001
 }
 
 // Someone who steps from seat to seat adds up the rounding of every step, which moves the later
@@ -160,12 +174,16 @@ fn mark_to_nexts(
     walls.stepping_agrees(request, marked_radius, angles, result, gap)
   }
 
+  claim every stone in 0..request.gap_count() {
+    leaves_metal_across(request, marked_radius, stone, result[stone])
+  }
+
   max_places = if marked_radius == request.radius { Step.places } else { Distance.places }
   for places in length_places..=max_places {
     steps = rounded_steps(request.radius, marked_radius, solution.chords, places)
-    if not each_step_fits(request, marked_radius, steps, gap) { continue }
-
     to_nexts: List<Distance?> = List.filled_by(request.diameters.size, stone => steps.get(stone))
+    if not each_step_fits(request, marked_radius, to_nexts, gap) { continue }
+
     is_best_possible = places == max_places and request.radius > max_stepping_radius
     if not (is_best_possible
         or walls.stepping_agrees(request, marked_radius, angles, to_nexts, gap)) {
@@ -201,6 +219,10 @@ pub fn mark_seats(
       walls.metal_by_distance_along(request.radius, marked_radius, result[stone], result[other])
         >= request.min_metal - 0.001
     }
+  }
+
+  claim every stone in 0..request.gap_count() {
+    leaves_metal_across(request, marked_radius, stone, result[stone].to_next)
   }
 
   angles = mark_angles(request, solution)
