@@ -4,9 +4,6 @@ import ./request { Degrees, Distance, Length, Mm, Request, as_distance, length_p
 import ./solver
 import ./walls { Seat }
 
-// From one center to the next, in mm.
-type Step = Decimal(9)
-
 const min_angle_places = 3
 
 // How far rounding its angle may move a seat, in mm. A wall then changes by at most 0.0005 mm.
@@ -85,51 +82,72 @@ fn mark_alongs(
   panic("the distances along the circle leave unequal gaps or a wall too thin")
 }
 
-// Extra places are rounded down, and from just under the chord. Stepping then stops short of the
-// first stone, even across nearly 180°, where a chord's last digit moves a seat a long way.
-fn rounded_step(chord: F64, places: Int) -> Distance {
-  exact = Step.from_float(chord, :half_even) else panic("a chord is a few kilometers at most")
-  step = if places == length_places {
-    exact.round(places, :half_even)
-  } else {
-    (exact - Step.units(1)).round(places, :floor)
-  }
+// A chord between two centers, in mm.
+type CenterChord = Decimal(9)
 
-  as_distance(step else panic("a chord is a few kilometers at most"))
+fn rounded_on_centers(chords: [F64], places: Int) -> List<Distance> {
+  chords.map(chord => {
+    exact =
+      CenterChord.from_float(chord, :half_even) else panic("a chord is a few kilometers at most")
+    to_next = if places == length_places {
+      exact.round(places, :half_even)
+    } else {
+      (exact - CenterChord.units(1)).round(places, :floor)
+    }
+
+    as_distance(to_next else panic("a chord is a few kilometers at most"))
+  })
 }
 
-// How far under its chord a step on a surface starts, as a share of it. That's a few floats.
-const step_margin = 1e-15
+// How far under a chord on a surface its rounding starts, as a share of it. That's a few floats.
+const chord_margin = 1e-15
 
-// Rounds as `rounded_step` does, with a margin that scales with the surface.
-fn rounded_surface_step(chord: F64, places: Int) -> Distance {
-  if places == length_places { return rounded(nearest_distance(chord), places) }
-
-  Distance.from_float(chord * (1.0 - step_margin), :floor)?.round(places, :floor)
-    else panic("a chord is a few kilometers at most")
-}
-
-// Returns the step across each gap, given the chords between the centers.
-fn rounded_steps(
+fn rounded_on_surface(
   radius: Length,
   marked_radius: Length,
   chords: [F64],
   places: Int,
 ) -> List<Distance> {
-  if marked_radius == radius { return chords.map(chord => rounded_step(chord, places)) }
-
-  // A tiny surface can magnify even the last place enough for a long run of steps to thin a wall.
-  // So with no place left to add, each short step makes up what was rounded off the one before.
-  var steps = List<Distance>(), owed = 0.0
+  // A tiny surface can magnify even the last place enough for a long run of chords to thin a wall.
+  // So with no place left to add, each short chord makes up what was rounded off the one before.
+  var to_nexts = List<Distance>(), owed = 0.0
   for chord in chords {
     makes_up = places == Distance.places and chord <= F64(radius)
     wanted = chord * F64(marked_radius) / F64(radius) + if makes_up { owed } else { 0.0 }
-    step = rounded_surface_step(wanted, places)
-    if makes_up { owed = wanted - F64(step) }
-    steps.push(step)
+    to_next = if places == length_places {
+      rounded(nearest_distance(wanted), places)
+    } else {
+      Distance.from_float(wanted * (1.0 - chord_margin), :floor)?.round(places, :floor)
+        else panic("a chord is a few kilometers at most")
+    }
+
+    if makes_up { owed = wanted - F64(to_next) }
+    to_nexts.push(to_next)
   }
 
-  steps
+  to_nexts
+}
+
+// `round` turns the chords between the centers into To nexts, with a given number of places.
+data ChordRounding { round: fn([F64], Int) -> List<Distance>, max_places: Int }
+
+// Either way, three places are rounded to the nearest. More are rounded down from just under the
+// chord, so that dividers stop short of the first stone, even across nearly 180°, where a chord's
+// last digit moves a seat a long way.
+//
+// The circle of centers gets nine places and a fixed margin. Any other circle scales each error, by
+// up to a million, so it takes twelve and a margin that scales too. The two ways can give different
+// digits, so using one for both would change the tables that are printed. The choice goes by the
+// radius, so that a surface on the circle of centers gives the same table as none.
+fn chord_rounding(radius: Length, marked_radius: Length) -> ChordRounding {
+  if marked_radius == radius {
+    ChordRounding { round: rounded_on_centers, max_places: CenterChord.places }
+  } else {
+    ChordRounding {
+      round: rounded_on_surface(radius, marked_radius, _, _),
+      max_places: Distance.places,
+    }
+  }
 }
 
 // Returns true if each To next leaves the gap, and enough metal, when it's taken by itself.
@@ -178,13 +196,13 @@ fn mark_to_nexts(
     leaves_metal_across(request, marked_radius, stone, result[stone])
   }
 
-  max_places = if marked_radius == request.radius { Step.places } else { Distance.places }
-  for places in length_places..=max_places {
-    steps = rounded_steps(request.radius, marked_radius, solution.chords, places)
+  rounding = chord_rounding(request.radius, marked_radius)
+  for places in length_places..=rounding.max_places {
+    steps = rounding.round(solution.chords, places)
     to_nexts: List<Distance?> = List.filled_by(request.diameters.size, stone => steps.get(stone))
     if not each_step_fits(request, marked_radius, to_nexts, gap) { continue }
 
-    is_best_possible = places == max_places and request.radius > max_stepping_radius
+    is_best_possible = places == rounding.max_places and request.radius > max_stepping_radius
     if not (is_best_possible
         or walls.stepping_agrees(request, marked_radius, angles, to_nexts, gap)) {
       continue
