@@ -39,7 +39,7 @@ test "prints a full circle, with all the places that its angles need" with scena
   })
 }
 
-test "prints the extra place that stepping around a circle needs" with scenarios {
+test "prints the extra place that walking dividers around a circle needs" with scenarios {
   stones = " 1.8".repeat(30)
   with_tool(() => {
     lines = run_command("-r 10 -m 0.29{stones}").stdout.lines()

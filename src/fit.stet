@@ -31,14 +31,14 @@ spec fn is_accepted(request: Request) -> Bool {
   judge.accepts(request) returns _ and judge.accepts(request)
 }
 
-// Steps count hundredths of a millimeter, and tenths of a degree. One that's out of range isn't
+// These take hundredths of a millimeter, and tenths of a degree. A size that's out of range isn't
 // accepted.
-pub spec fn accepts_radius(request: Request, step: Int) -> Bool {
-  1 <= step <= 100_000_000 and is_accepted(with_radius(request, Radius.units(step)))
+pub spec fn accepts_radius(request: Request, hundredths: Int) -> Bool {
+  1 <= hundredths <= 100_000_000 and is_accepted(with_radius(request, Radius.units(hundredths)))
 }
 
-pub spec fn accepts_arc(request: Request, step: Int) -> Bool {
-  1 <= step <= 3599 and is_accepted(with_arc(request, Arc.units(step)))
+pub spec fn accepts_arc(request: Request, tenths: Int) -> Bool {
+  1 <= tenths <= 3599 and is_accepted(with_arc(request, Arc.units(tenths)))
 }
 
 // Only for a request that was refused for a thin wall.
@@ -61,17 +61,19 @@ fn is_too_small(request: Request) -> Bool {
   }
 }
 
-spec fn rules_out_radius(request: Request, step: Int) -> Bool {
+spec fn rules_out_radius(request: Request, hundredths: Int) -> Bool {
   opaque
 
-  1 <= step <= 100_000_000 and is_too_small(with_radius(request, Radius.units(step)))
+  1 <= hundredths <= 100_000_000 and is_too_small(with_radius(request, Radius.units(hundredths)))
 }
 
 // The geometry that the search relies on. It takes trigonometry, so it's only tested.
 spec fn radii_are_in_order(request: Request) -> Bool {
-  every step: Int {
+  every hundredths: Int {
     every smaller: Int {
-      if smaller < step and rules_out_radius(request, step) { not accepts_radius(request, smaller) }
+      if smaller < hundredths and rules_out_radius(request, hundredths) {
+        not accepts_radius(request, smaller)
+      }
     }
   }
 }
@@ -86,8 +88,10 @@ pub fn smallest_radius(request: Request) -> Radius? {
 
   // No accepted radius is missed.
   claim if radii_are_in_order(request) {
-    every step: Int {
-      if accepts_radius(request, step) { result is some(radius) and radius.units <= step }
+    every hundredths: Int {
+      if accepts_radius(request, hundredths) {
+        result is some(radius) and radius.units <= hundredths
+      }
     }
   }
 
@@ -98,8 +102,8 @@ pub fn smallest_radius(request: Request) -> Radius? {
   prove too_small == 0 or rules_out_radius(request, too_small)
 
   // For a ring of any real size, the first of these is accepted.
-  for step in too_small + 1..=max_radius.units {
-    radius = Radius.units(step)
+  for hundredths in too_small + 1..=max_radius.units {
+    radius = Radius.units(hundredths)
     if judge.accepts(with_radius(request, radius)) { return radius }
   }
 
@@ -122,11 +126,12 @@ fn is_too_short(request: Request) -> Bool {
 
 // This is only tested too. An arc that's refused, and isn't too short, is too long.
 spec fn arcs_are_in_order(request: Request) -> Bool {
-  every step in 1..=3599 {
-    if is_too_short(with_arc(request, Arc.units(step))) {
-      every shorter in 1..step { not accepts_arc(request, shorter) }
+  every tenths in 1..=3599 {
+    if is_too_short(with_arc(request, Arc.units(tenths))) {
+      every shorter in 1..tenths { not accepts_arc(request, shorter) }
     } else {
-      accepts_arc(request, step) or every longer in step..=3599 { not accepts_arc(request, longer) }
+      accepts_arc(request, tenths)
+        or every longer in tenths..=3599 { not accepts_arc(request, longer) }
     }
   }
 }
@@ -139,12 +144,12 @@ pub fn shortest_arc(request: Request) -> Arc? {
 
   // No accepted arc is missed.
   claim if arcs_are_in_order(request) {
-    every step: Int {
-      if accepts_arc(request, step) { result is some(arc) and arc.units <= step }
+    every tenths: Int {
+      if accepts_arc(request, tenths) { result is some(arc) and arc.units <= tenths }
     }
   }
 
-  // Each bound starts one step out of range.
+  // Each bound starts one tenths out of range.
   var too_short = 0, long_enough = max_arc.units + 1
   while too_short + 1 < long_enough {
     invariant 0 <= too_short < long_enough <= 3600
@@ -152,11 +157,11 @@ pub fn shortest_arc(request: Request) -> Arc? {
     invariant too_short == 0 or is_too_short(with_arc(request, Arc.units(too_short)))
     invariant long_enough == 3600 or not is_too_short(with_arc(request, Arc.units(long_enough)))
 
-    step = (too_short + long_enough) / 2
-    if is_too_short(with_arc(request, Arc.units(step))) {
-      too_short = step
+    tenths = (too_short + long_enough) / 2
+    if is_too_short(with_arc(request, Arc.units(tenths))) {
+      too_short = tenths
     } else {
-      long_enough = step
+      long_enough = tenths
     }
   }
 

@@ -77,7 +77,7 @@ pub fn plan(request: Request, surface: Surface? = none) -> Layout {
   // Walking dividers gives the same seats and gaps, on any circle that's up to a meter across.
   claim if succeeds and request.radius <= 500 {
     angles = result.seats.map(seat => seat.angle)
-    walls.stepping_agrees(
+    walls.dividers_agree(
       request,
       marked_radius,
       angles,
@@ -119,7 +119,7 @@ pub fn plan(request: Request, surface: Surface? = none) -> Layout {
   // with dividers that are walked from the first seat to the last,
   claim if succeeds {
     walls.all_leave(
-      walls.set_by_stepping(request, marked_radius, result.seats.map(seat => seat.to_next)),
+      walls.set_by_dividers(request, marked_radius, result.seats.map(seat => seat.to_next)),
       request.min_metal - 0.001,
     )
   }
@@ -129,8 +129,8 @@ pub fn plan(request: Request, surface: Surface? = none) -> Layout {
     every stone, seat in result.seats {
       if stone + 1 < result.seats.size or request.arc == 360 {
         next = result.seats[if stone + 1 < result.seats.size { stone + 1 } else { 0 }]
-        seat.to_next is some(step)
-          and walls.metal_across(request.radius, marked_radius, step, seat.diameter, next.diameter)
+        seat.to_next is some(chord)
+          and walls.metal_across(request.radius, marked_radius, chord, seat.diameter, next.diameter)
             >= request.min_metal - 0.001
       }
     }

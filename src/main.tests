@@ -67,16 +67,16 @@ fn typed_back(radius: fit.Radius, arc: fit.Arc) -> Request {
   cli.parse<Options>("ring-spacer", words).typed_request()
 }
 
-type RadiusSteps = Int where 1 <= it <= 100_000_000
+type Hundredths = Int where 1 <= it <= 100_000_000
 
 test "every arc that can be offered reads back as itself" {
-  for step in 1..=3599 {
-    arc = fit.Arc.units(step)
+  for tenths in 1..=3599 {
+    arc = fit.Arc.units(tenths)
     expect typed_back(1, arc) == fit.with_arc(typed_back(1, 1), arc)
   }
 }
 
-test "a radius that can be offered reads back as itself" (step: RadiusSteps) {
-  radius = fit.Radius.units(step)
+test "a radius that can be offered reads back as itself" (hundredths: Hundredths) {
+  radius = fit.Radius.units(hundredths)
   expect typed_back(radius, 1) == fit.with_radius(typed_back(1, 1), radius)
 }

@@ -12,8 +12,8 @@ const max_shift = 0.00025
 // How far below the minimum a wall may be, if it's marked by distance and not by angle.
 const distance_allowance: Mm = 0.001
 
-// On a larger circle, even nine places can be too few for a step of nearly 180°.
-const max_stepping_radius: Mm = 500
+// On a larger circle, even nine places can be too few for a chord of nearly 180°.
+const max_radius_for_dividers: Mm = 500
 
 fn rounded<D: Decimal>(length: D, places: Int) -> D {
   length.round(places, :half_even) else panic("a mark is a few kilometers at most")
@@ -151,7 +151,12 @@ fn chord_rounding(radius: Length, marked_radius: Length) -> ChordRounding {
 }
 
 // Returns true if each To next leaves the gap, and enough metal, when it's taken by itself.
-fn each_step_fits(request: Request, marked_radius: Length, to_nexts: [Distance?], gap: Mm) -> Bool {
+fn each_chord_fits(
+  request: Request,
+  marked_radius: Length,
+  to_nexts: [Distance?],
+  gap: Mm,
+) -> Bool {
   every stone in 0..request.gap_count() {
     (diameter, next) = (request.diameters[stone], request.diameters[request.next_stone(stone)])
     chord = to_nexts[stone] else panic("a gap has a distance across it")
@@ -173,9 +178,9 @@ spec fn leaves_metal_across(
       >= request.min_metal - 0.001
 }
 
-// Someone who steps from seat to seat adds up the rounding of every step, which moves the later
-// seats and ends up in the gap that closes a circle. So many steps, or one of nearly 180°, can need
-// more places.
+// Walking dividers from seat to seat adds up the rounding of every chord, which moves the later
+// seats and ends up in the gap that closes a circle. So many chords, or one of nearly 180°, can
+// need more places.
 fn mark_to_nexts(
   request: Request,
   marked_radius: Length,
@@ -185,11 +190,11 @@ fn mark_to_nexts(
 ) -> List<Distance?> {
   claim result.size == request.diameters.size
   claim walls.all_leave(
-    walls.set_by_stepping(request, marked_radius, result),
+    walls.set_by_dividers(request, marked_radius, result),
     request.min_metal - 0.001,
   )
   claim if request.radius <= 500 {
-    walls.stepping_agrees(request, marked_radius, angles, result, gap)
+    walls.dividers_agree(request, marked_radius, angles, result, gap)
   }
 
   claim every stone in 0..request.gap_count() {
@@ -198,21 +203,21 @@ fn mark_to_nexts(
 
   rounding = chord_rounding(request.radius, marked_radius)
   for places in length_places..=rounding.max_places {
-    steps = rounding.round(solution.chords, places)
-    to_nexts: List<Distance?> = List.filled_by(request.diameters.size, stone => steps.get(stone))
-    if not each_step_fits(request, marked_radius, to_nexts, gap) { continue }
+    chords = rounding.round(solution.chords, places)
+    to_nexts: List<Distance?> = List.filled_by(request.diameters.size, stone => chords.get(stone))
+    if not each_chord_fits(request, marked_radius, to_nexts, gap) { continue }
 
-    is_best_possible = places == rounding.max_places and request.radius > max_stepping_radius
+    is_best_possible = places == rounding.max_places and request.radius > max_radius_for_dividers
     if not (is_best_possible
-        or walls.stepping_agrees(request, marked_radius, angles, to_nexts, gap)) {
+        or walls.dividers_agree(request, marked_radius, angles, to_nexts, gap)) {
       continue
     }
 
-    stones = walls.set_by_stepping(request, marked_radius, to_nexts)
+    stones = walls.set_by_dividers(request, marked_radius, to_nexts)
     if walls.all_leave(stones, request.min_metal - distance_allowance) { return to_nexts }
   }
 
-  panic("stepping from seat to seat misses a seat or leaves a wall too thin")
+  panic("walking dividers misses a seat or leaves a wall too thin")
 }
 
 // Each number is rounded from the solution, and not from another mark, so errors don't add up.

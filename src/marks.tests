@@ -20,7 +20,8 @@ test "angles get more places where rounding them would thin a wall below the min
 test "angles get more places on a large circle" {
   expect planned([700_000, 300_000, 900_000], 1_000_000, 360, 0).seats.size == 3
 
-  // Steps of nearly 180° hide a coarse angle from the gaps, but not from the wall between the ends.
+  // Chords of nearly 180° hide a coarse angle from the gaps, but not from the wall between the
+  // ends.
   expect planned(
     [107.946, 124.717, 108.828],
     1304.0885,
@@ -68,41 +69,41 @@ test "every distance is the nearest, on either side of a tie" (below: Mark) {
   expect pair_apart(2.0 * (length / (2.0 * radius)).asin(), surface)[0].to_next == expected
 }
 
-test "the distance to the next seat gets more places where stepping would thin the last wall" {
-  // The chord is 7.653669 mm, and 7 steps of 7.654 mm leave 0.2513 mm to close the circle.
+test "the distance to the next seat gets more places where dividers would thin the last wall" {
+  // The chord is 7.653669 mm, and 7 chords of 7.654 mm leave 0.2513 mm to close the circle.
   stones: Diameters = List.filled(8, 7.4)
   expect planned(stones, 10, 360, 0.2523).seats.all(seat => seat.to_next == 7.654)
   expect planned(stones, 10, 360, 0.2524).seats.all(seat => seat.to_next == 7.6536)
 }
 
-test "the distance to the next seat gets more places where stepping would miss the last seat" {
-  // The chord is 2.090569 mm, and 29 steps of 2.091 mm would go 0.013 mm too far.
+test "the distance to the next seat gets more places where dividers would miss the last seat" {
+  // The chord is 2.090569 mm, and 29 chords of 2.091 mm would go 0.013 mm too far.
   seats = planned(List.filled(30, 1.8), 10, 360, each(0, 0.279, 0.28)).seats
   expect seats.all(seat => seat.to_next == 2.0905)
 }
 
-test "stepping around a circle closes it with the same gap as the others" {
+test "walking dividers around a circle closes it with the same gap as the others" {
   request = ring(List.filled(30, 1.8), 10, 360, 0.2)
-  stones = walls.set_by_stepping(request, 10, plan(request).seats.map(seat => seat.to_next))
+  stones = walls.set_by_dividers(request, 10, plan(request).seats.map(seat => seat.to_next))
   closing_gap = walls.metal_between(stones[29], stones[0])
   expect (closing_gap - walls.metal_between(stones[0], stones[1])).abs() <= 0.01
 }
 
-test "a step of nearly 180° lands at the end of the arc" {
+test "a chord of nearly 180° lands at the end of the arc" {
   // The arc is 25.212 mm long.
-  step = planned([4.3, 2], 8.07, 179, 0.2).seats[0].to_next else panic("there's a next seat")
-  expect (16.14 * (F64(step) / 16.14).asin() - 25.212).abs() <= 0.005
+  chord = planned([4.3, 2], 8.07, 179, 0.2).seats[0].to_next else panic("there's a next seat")
+  expect (16.14 * (F64(chord) / 16.14).asin() - 25.212).abs() <= 0.005
 }
 
-test "two steps of all but 180° land on their seats, on a circle that's a meter across" {
+test "two chords of all but 180° land on their seats, on a circle that's a meter across" {
   expect planned([0.000001, 1, 0.000001], each(499.999999, 500), 359.999999, 0).seats.size == 3
 }
 
-test "a larger circle gets every place, even if that's too few to step across 180°" {
+test "a larger circle gets every place, even if that's too few for dividers to cross 180°" {
   expect planned([3, 3], 999_999.9997, 360, 0.2).seats[0].to_next == 1_999_999.999399999
 }
 
-test "stepping keeps the minimum across nearly 180° of a huge circle" {
+test "dividers keep the minimum across nearly 180° of a huge circle" {
   // If its extra places were rounded to the nearest, no number of them would be enough.
   stones: Diameters = [31_490.540457, 182_923.69661, 210_061.122442]
   expect planned(stones, 140_640.338785, 360, 84_788.268043).seats.size == 3
@@ -125,12 +126,12 @@ test "a small surface gets more places where its rounding would make the gaps un
   expect seats.filter_map(seat => seat.to_next) == [0.05235, 0.05235]
 }
 
-test "a long run of steps keeps the minimum, on a surface that's a millionth of the circle" {
-  // The end stones just touch. Rounding every step down would overlap them by over 0.001 mm.
+test "a long run of chords keeps the minimum, on a surface that's a millionth of the circle" {
+  // The end stones just touch. Rounding every chord down would overlap them by over 0.001 mm.
   var diameters: List<Length> = List.filled(3002, 1)
   diameters[0] = 900_000
   diameters[3001] = 900_000
   request = ring(diameters, 900_000, 60, 0)
-  stones = walls.set_by_stepping(request, 1, plan(request, 1).seats.map(seat => seat.to_next))
+  stones = walls.set_by_dividers(request, 1, plan(request, 1).seats.map(seat => seat.to_next))
   expect walls.metal_between(stones[0], stones[3001]) >= -0.001
 }

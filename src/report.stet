@@ -91,18 +91,18 @@ fn seat_rows(layout: Layout) -> List<List<Text>> {
       and spells(diameter, Mm(seat.diameter))
       and spells(angle, seat.angle)
       and spells(along, seat.along)
-      and if seat.to_next is some(step) { spells(to_next, step) } else { to_next == "-" }
+      and if seat.to_next is some(chord) { spells(to_next, chord) } else { to_next == "-" }
   }
 
   diameters = column(layout.seats.map(seat => Mm(seat.diameter)))
   angles = column(layout.seats.map(seat => seat.angle))
   alongs = column(layout.seats.map(seat => seat.along))
-  steps = column(layout.seats.map(seat => seat.to_next else 0))
+  to_nexts = column(layout.seats.map(seat => seat.to_next else 0))
 
   var rows: List<List<Text>> = [["Stone", "Diameter", "Angle", "Along", "To next"]]
   for i, seat in layout.seats {
     // The last stone of a partial arc has no next one.
-    to_next = if seat.to_next is none { "-" } else { steps[i] }
+    to_next = if seat.to_next is none { "-" } else { to_nexts[i] }
     rows.push(["{i + 1}", diameters[i], angles[i], alongs[i], to_next])
   }
 

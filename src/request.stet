@@ -4,8 +4,8 @@
 pub type Mm = Decimal(6)
 pub type Degrees = Decimal(12)
 
-// From one mark to another, in mm. It's finer than an Mm, because stepping adds up its errors, and
-// marking a small surface magnifies them.
+// From one mark to another, in mm. It's finer than an Mm, because walking dividers adds up its
+// errors, and marking a small surface magnifies them.
 pub type Distance = Decimal(12)
 
 // Lengths end at a kilometer, which is about as far as floats can still resolve an Mm.

@@ -27,7 +27,7 @@ const angle_noise = 1e-9
 
 // Returns the angle across each gap. `deficits` says how much shorter than the longest each
 // chord is.
-fn steps(radius: F64, longest_chord: F64, deficits: [F64]) -> List<F64> {
+fn angles_across(radius: F64, longest_chord: F64, deficits: [F64]) -> List<F64> {
   deficits.map(deficit => 2.0 * ((longest_chord - deficit) / (2.0 * radius)).asin().to_degrees())
 }
 
@@ -47,7 +47,7 @@ pub fn is_plainly_sparse(request: Request) -> Bool {
   widths = List.filled_by(request.gap_count(), gap => request.pair_width(gap))
   widest = widths.max() else panic("a request has a gap")
   deficits = widths.map(width => max(reach(widest) - reach(width) - radius * chord_noise, 0.0))
-  steps(radius, 2.0 * radius, deficits).sum() < F64(request.arc) - angle_noise
+  angles_across(radius, 2.0 * radius, deficits).sum() < F64(request.arc) - angle_noise
 }
 
 // Narrows `from..to` down to the longest chord that fills the arc, until no float is left between.
@@ -55,14 +55,14 @@ fn bisect(radius: F64, arc: F64, deficits: [F64], from: F64, to: F64) -> (F64, F
   proved require -3e6 <= from <= to <= 3e6
 
   claim from <= result.0 <= result.1 <= to and result.1 - result.0 <= 1e-8
-  claim identical(result.0, from) or steps(radius, result.0, deficits).sum() < arc
-  claim identical(result.1, to) or not (steps(radius, result.1, deficits).sum() < arc)
+  claim identical(result.0, from) or angles_across(radius, result.0, deficits).sum() < arc
+  claim identical(result.1, to) or not (angles_across(radius, result.1, deficits).sum() < arc)
 
   var low = from, high = to
   loop {
     middle = (low + high) / 2.0
     if not (low < middle < high) { return (low, high) }
-    if steps(radius, middle, deficits).sum() < arc { low = middle } else { high = middle }
+    if angles_across(radius, middle, deficits).sum() < arc { low = middle } else { high = middle }
   }
 }
 
@@ -146,7 +146,7 @@ pub fn solve(request: Request) -> Solution {
   prove widths[narrowest] == narrowest_pair(request)
   prove 0.000002 <= widths[narrowest] <= widths[widest] <= 2_000_000
   prove every chord: F64 {
-    identical(steps(radius, chord, deficits).sum(), span(request, chord))
+    identical(angles_across(radius, chord, deficits).sum(), span(request, chord))
   }
 
   // The search is for the longest chord and not the gap, so that rounding can't push a chord past
@@ -157,17 +157,17 @@ pub fn solve(request: Request) -> Solution {
   prove -2e6 <= from <= 2e6
   prove 0.0 <= to <= 3e6
   twice_largest_gap = Mm(request.radius) * 4 - widths[widest]
-  if from > to or steps(radius, from, deficits).sum() > arc {
+  if from > to or angles_across(radius, from, deficits).sum() > arc {
     max_gap = min(-widths[narrowest], twice_largest_gap).div(2, :ceiling)
     fail Unsolvable { cause: :crowded, max_gap }
   }
 
-  if steps(radius, to, deficits).sum() < arc - angle_noise {
+  if angles_across(radius, to, deficits).sum() < arc - angle_noise {
     fail Unsolvable { cause: :sparse, max_gap: twice_largest_gap.div(2, :ceiling) }
   }
 
   // The answer is `high`, which stays exact when two stones are opposite each other. The angles'
-  // rounding error goes to the widest step, whose chord it changes the least.
+  // rounding error goes to the widest pair, whose chord it changes the least.
   (low, high) = bisect(radius, arc, deficits, from, to)
   gap = nearest_mm(high - reach(widths[widest]))
   prove 0.0 <= reach(widths[widest]) <= 1_000_001.0
@@ -175,7 +175,7 @@ pub fn solve(request: Request) -> Solution {
   prove identical(reach(widths[widest]), F64(widest_pair(request)) / 2.0)
   prove fills_between(request, gap, low, high)
 
-  var turns = steps(radius, high, deficits)
+  var turns = angles_across(radius, high, deficits)
   turns[widest] += arc - turns.sum()
 
   var angles: List<F64> = [0.0]

@@ -61,7 +61,7 @@ pub fn set_by_distance_along(
 
 // Walks dividers from each mark to the next. If rounding has opened them wider than the marked
 // circle, they mark its far side.
-pub fn set_by_stepping(
+pub fn set_by_dividers(
   request: Request,
   marked_radius: Length,
   to_nexts: [Distance?],
@@ -71,8 +71,8 @@ pub fn set_by_stepping(
   var stones = List<Stone>(), radians = 0.0
   for i, to_next in to_nexts {
     stones.push(placed(request.radius, radians, request.diameters[i]))
-    if to_next is some(step) {
-      radians += 2.0 * min(F64(step) / (2.0 * F64(marked_radius)), 1.0).asin()
+    if to_next is some(chord) {
+      radians += 2.0 * min(F64(chord) / (2.0 * F64(marked_radius)), 1.0).asin()
     }
   }
 
@@ -109,16 +109,16 @@ pub fn is_plainly_thin(request: Request, stone: Stone, other: Stone) -> Bool {
   clearance(stone, other) + F64(request.radius) * wall_noise < F64(request.min_metal) - 0.0000005
 }
 
-// Returns the metal between stones of these two diameters, if their marks are `step` apart.
+// Returns the metal between stones of these two diameters, if their marks are `chord` apart.
 pub fn metal_across(
   radius: Length,
   marked_radius: Length,
-  step: Distance,
+  chord: Distance,
   diameter: Length,
   other: Length,
 ) -> Mm {
-  chord = F64(step) * (F64(radius) / F64(marked_radius))
-  nearest_mm(chord - F64(diameter) / 2.0 - F64(other) / 2.0)
+  between_centers = F64(chord) * (F64(radius) / F64(marked_radius))
+  nearest_mm(between_centers - F64(diameter) / 2.0 - F64(other) / 2.0)
 }
 
 pub fn metal_by_angle(radius: Length, seat: Seat, other: Seat) -> Mm {
@@ -171,22 +171,22 @@ pub fn leaves_gap(radius: Length, marked_radius: Length, seat: Seat, next: Seat,
   ].all(metal => is_near_gap(metal, gap))
 }
 
-// How far from its angle's mark stepping may put a seat, in mm.
+// How far from its angle's mark dividers may put a seat, in mm.
 const max_drift = 0.005
 
 // Returns true if dividers that are walked from the first seat to the last land where the angles
 // do, and leave this gap everywhere, including where a circle closes.
-pub fn stepping_agrees(
+pub fn dividers_agree(
   request: Request,
   marked_radius: Length,
   angles: [Degrees],
   to_nexts: [Distance?],
   gap: Mm,
 ) -> Bool {
-  stepped = set_by_stepping(request, marked_radius, to_nexts)
+  walked = set_by_dividers(request, marked_radius, to_nexts)
   seated = set_by_angle(request, angles)
-  lands_on_seats = every i, stone in stepped { center_distance(stone, seated[i]) <= max_drift }
-  lands_on_seats and has_gaps(request, stepped, gap)
+  lands_on_seats = every i, stone in walked { center_distance(stone, seated[i]) <= max_drift }
+  lands_on_seats and has_gaps(request, walked, gap)
 }
 
 // Returns the distance along the circle that an angle spans.

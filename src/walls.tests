@@ -47,8 +47,8 @@ test "each way of marking sets the stones of a 6-8-10 triangle 1 mm apart" {
     set_by_angle(request, [0, 73.739795, 180]),
     set_by_distance_along(request, 5, [0, 6.435011, 15.707963]),
     set_by_distance_along(request, 10, [0, 12.870022, 31.415927]),
-    set_by_stepping(request, 5, [6, 8, none]),
-    set_by_stepping(request, 1, [1.2, 1.6, none]),
+    set_by_dividers(request, 5, [6, 8, none]),
+    set_by_dividers(request, 1, [1.2, 1.6, none]),
   )
   expect metal_between(stones[0], stones[1]) == 1
   expect metal_between(stones[1], stones[2]) == 1
@@ -56,17 +56,17 @@ test "each way of marking sets the stones of a 6-8-10 triangle 1 mm apart" {
   expect all_leave(stones, 1) and not all_leave(stones, 1.000001)
 }
 
-test "the check notices steps that add up to an unequal closing gap, or to a missed seat" {
+test "the check notices chords that add up to an unequal closing gap, or to a missed seat" {
   hexagon = ring(List.filled(6, 3), 10, 360, 0)
   angles: List<Degrees> = [0, 60, 120, 180, 240, 300]
-  expect stepping_agrees(hexagon, 10, angles, List.filled(6, each(9.9992, 10, 10.0008)), 7)
+  expect dividers_agree(hexagon, 10, angles, List.filled(6, each(9.9992, 10, 10.0008)), 7)
 
   // These land within 0.005 mm of their seats, and leave 6.996 mm to close the circle.
-  expect not stepping_agrees(hexagon, 10, angles, List.filled(6, 10.0008), 7.002)
+  expect not dividers_agree(hexagon, 10, angles, List.filled(6, 10.0008), 7.002)
 
   // An arc has no closing gap, but its last seat is 0.006 mm out.
   arc = Request { ..hexagon, arc: 300 }
-  expect not stepping_agrees(arc, 10, angles, List.filled(6, each(9.999, 10.001)), 7)
+  expect not dividers_agree(arc, 10, angles, List.filled(6, each(9.999, 10.001)), 7)
 }
 
 // Checks seats at these angles, on a circle of radius 10.
