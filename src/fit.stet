@@ -54,9 +54,9 @@ fn is_too_small(request: Request) -> Bool {
     none => false
     some(:thin_gap(_) | :crowded(_)) => true
     some(:sparse) => solver.is_plainly_sparse(request)
-    some(:thin_wall(stone, other, _)) => {
+    some(:thin_wall(wall)) => {
       stones = judge.solved_stones(request, solved(request))
-      walls.is_plainly_thin(request, stones[stone], stones[other])
+      walls.is_plainly_thin(request, stones[wall.stone], stones[wall.other])
     }
   }
 }
@@ -117,9 +117,9 @@ fn is_too_short(request: Request) -> Bool {
   match judge.refusal(request) {
     none | some(:sparse) => false
     some(:thin_gap(_) | :crowded(_)) => true
-    some(:thin_wall(stone, other, _)) => {
+    some(:thin_wall(wall)) => {
       angles = solved(request).angles
-      angles[other] - angles[stone] < 180.0
+      angles[wall.other] - angles[wall.stone] < 180.0
     }
   }
 }

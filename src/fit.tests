@@ -74,7 +74,7 @@ test "the offered arc is the nearest, even to one that's between two steps" {
 test "the smallest radius is found where rounding refuses a wall at some larger ones" {
   diameters: Diameters = [0.0352, 0.0321, 0.0399, 0.0215, 0.0092, 0.0052]
   request = ring(diameters, 452_103.36, 0.000015575, 0)
-  expect judge.refusal(request) is some(:thin_wall(_, _, _))
+  expect judge.refusal(request) is some(:thin_wall(_))
   expect smallest_radius(request) == 452_103.32
 }
 

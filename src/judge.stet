@@ -6,16 +6,15 @@ import ./walls
 
 pub type Refusal =
   | thin_gap(Shortfall)
-  // The gap is enough, but these two stones come closer than that.
-  | thin_wall(stone: Size, other: Size, Shortfall)
-  | crowded(Shortfall)  // No gap fills the arc, so this is the least that it falls short by.
-  | sparse              // Neighbors would be more than half the circle apart.
+  | thin_wall(ThinWall)  // The gap is enough, but two stones come too close.
+  | crowded(Shortfall)   // No gap fills the arc, so this is the least that it falls short by.
+  | sparse               // Neighbors would be more than half the circle apart.
 
 // How much metal there would be, which is negative for an overlap, and how much more is needed.
 pub data Shortfall { metal: Mm, missing: Mm }
 
-// Two stones that aren't neighbors, and fall further short than a gap that's too thin itself.
-pub data WorseWall { stone: Size, other: Size, shortfall: Shortfall }
+// Two stones that have less than the minimum between them. They're counted from 0.
+pub data ThinWall { stone: Size, other: Size, shortfall: Shortfall }
 
 // Rounds the metal down, so that a shortfall never looks smaller than it is.
 pub fn shortfall(request: Request, metal: Mm) -> Shortfall {
@@ -24,6 +23,10 @@ pub fn shortfall(request: Request, metal: Mm) -> Shortfall {
 
   shown = metal.round(length_places, :floor) else panic("a wall is a few kilometers at most")
   Shortfall { metal: shown, missing: request.min_metal - shown }
+}
+
+fn thin_wall(request: Request, wall: walls.Wall) -> ThinWall {
+  ThinWall { stone: wall.stone, other: wall.other, shortfall: shortfall(request, wall.metal) }
 }
 
 // The stones where the solver put them, before any mark is rounded for printing.
@@ -44,9 +47,7 @@ pub fn accepted_solution(request: Request) -> solver.Solution {
   if solution.gap < request.min_metal { fail Refusal.thin_gap(shortfall(request, solution.gap)) }
 
   wall = walls.thinnest(solved_stones(request, solution))
-  if wall.metal < request.min_metal {
-    fail Refusal.thin_wall(wall.stone, wall.other, shortfall(request, wall.metal))
-  }
+  if wall.metal < request.min_metal { fail Refusal.thin_wall(thin_wall(request, wall)) }
 
   solution
 }
@@ -68,7 +69,7 @@ pub fn accepts(request: Request) -> Bool {
 
 // If the gap is too thin, returns the thinnest other wall, so long as that reads as thinner still.
 // It isn't part of the Refusal, so that a search can reject a thin gap without trying every pair.
-pub fn worse_wall(request: Request) -> WorseWall? {
+pub fn worse_wall(request: Request) -> ThinWall? {
   claim if solver.solve(request) fails _ { result is none }
   claim if solver.solve(request) returns solution {
     if solution.gap < request.min_metal
@@ -99,7 +100,6 @@ pub fn worse_wall(request: Request) -> WorseWall? {
   if solution.gap >= request.min_metal { return none }
 
   wall = try walls.thinnest_besides_gaps(request, solved_stones(request, solution))
-  short = shortfall(request, wall.metal)
-  if short.metal >= shortfall(request, solution.gap).metal { return none }
-  WorseWall { stone: wall.stone, other: wall.other, shortfall: short }
+  thin = thin_wall(request, wall)
+  if thin.shortfall.metal < shortfall(request, solution.gap).metal { thin } else { none }
 }

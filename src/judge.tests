@@ -49,17 +49,19 @@ test "neighbors can't be more than half the circle apart" {
 test "the two ends of an arc need metal between them too" {
   // The ends are 60° apart the short way, so their centers are 10 mm apart.
   expect planned([9.8, 2, 9.8], 10, 300, 0.2).seats.size == 3
-  expect planned([9.9, 2, 9.9], 10, 300, 0.2) fails Refusal.thin_wall(0, 2, Shortfall {
-    metal: 0.1,
-    missing: 0.1,
+  expect planned([9.9, 2, 9.9], 10, 300, 0.2) fails Refusal.thin_wall(ThinWall {
+    stone: 0,
+    other: 2,
+    shortfall: Shortfall { metal: 0.1, missing: 0.1 },
   })
 }
 
 test "two large stones can't overlap past a tiny one" {
   // Each gap is 0.076 mm.
-  expect planned([10.1, 0.1, 10.1], 10, 60, 0.05) fails Refusal.thin_wall(0, 2, Shortfall {
-    metal: -0.1,
-    missing: 0.15,
+  expect planned([10.1, 0.1, 10.1], 10, 60, 0.05) fails Refusal.thin_wall(ThinWall {
+    stone: 0,
+    other: 2,
+    shortfall: Shortfall { metal: -0.1, missing: 0.15 },
   })
 }
 
@@ -67,9 +69,10 @@ test "a wall between stones that aren't neighbors may be just enough, and no les
   // Stones 2 and 4 have 0.523337 mm between them, but less if their angles have three places.
   stones: Diameters = [1.5, 8.5, 0.6, 9.2, 2.9]
   expect planned(stones, 5.7, 240, each(0.5233, 0.523337)).seats.size == 5
-  expect planned(stones, 5.7, 240, 0.523338) fails Refusal.thin_wall(1, 3, Shortfall {
-    metal: 0.523,
-    missing: 0.000338,
+  expect planned(stones, 5.7, 240, 0.523338) fails Refusal.thin_wall(ThinWall {
+    stone: 1,
+    other: 3,
+    shortfall: Shortfall { metal: 0.523, missing: 0.000338 },
   })
 }
 
@@ -100,7 +103,7 @@ test "on an open arc, the minimum can be raised right up to the thinnest wall" (
   request = ring(diameters, 14, Degrees(arc), 0)
   wall = walls.thinnest(solved_stones(request, solver.solve(request))).metal
   expect plan(Request { ..request, min_metal: max(wall + 0.000001, 0) }) fails Refusal(
-    :thin_gap(_) | :thin_wall(_, _, _)
+    :thin_gap(_) | :thin_wall(_)
   )
   if wall >= 0 {
     seats = plan(Request { ..request, min_metal: wall }).seats
@@ -125,18 +128,15 @@ test "a wall is only worse than a thin gap if it reads as less" {
   // The ends have 0.1002 mm between them, and then 0.0999 mm.
   expect worse_wall(Request { ..request, arc: 300.002 }) is none
   expect worse_wall(Request { ..request, arc: 300.004 })
-    == WorseWall { stone: 0, other: 5, shortfall: Shortfall { metal: 0.099, missing: 0.101 } }
+    == ThinWall { stone: 0, other: 5, shortfall: Shortfall { metal: 0.099, missing: 0.101 } }
 }
 
 test "a worse wall can be between any two stones of a full circle" {
   // The centers make a square, so the large stones are opposite each other.
   first: Size = each(0, 1)
   diameters: Diameters = if first == 0 { [21, 7, 21, 7] } else { [7, 21, 7, 21] }
-  expect worse_wall(ring(diameters, 10, 360, 0.2)) == WorseWall {
-    stone: first,
-    other: first + 2,
-    shortfall: Shortfall { metal: -1, missing: 1.2 },
-  }
+  expect worse_wall(ring(diameters, 10, 360, 0.2))
+    == ThinWall { stone: first, other: first + 2, shortfall: Shortfall { metal: -1, missing: 1.2 } }
 }
 
 test "no wall is worse if all of them are gaps, or if the refusal isn't for a thin gap" {

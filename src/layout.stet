@@ -1,5 +1,5 @@
 // Turns a request into the marks to make, or refuses it.
-import ./judge { Refusal }
+import ./judge { Refusal, ThinWall }
 import ./marks
 import ./request { Length, Mm, Request, Surface }
 import ./solver
@@ -137,7 +137,9 @@ pub fn plan(request: Request, surface: Surface? = none) -> Layout {
   }
 
   // A refusal for thin metal always says how much more would reach the minimum.
-  claim if fails Refusal(:thin_gap(short) | :thin_wall(_, _, short) | :crowded(short)) {
+  claim if fails Refusal(
+    :thin_gap(short) | :thin_wall(ThinWall { shortfall: short, .. }) | :crowded(short)
+  ) {
     short.missing > 0 and short.metal + short.missing == request.min_metal
   }
 
@@ -157,7 +159,7 @@ pub fn plan(request: Request, surface: Surface? = none) -> Layout {
       if wall.metal >= request.min_metal {
         succeeds
       } else {
-        fails Refusal(:thin_wall(stone, other, short))
+        fails Refusal(:thin_wall(ThinWall { stone, other, shortfall: short }))
           and (stone, other) == (wall.stone, wall.other)
           and 0 <= wall.metal - short.metal < 0.001
       }

@@ -141,16 +141,11 @@ fn refusal_line(request: Request, refusal: judge.Refusal) -> LogLine {
   "ring-spacer: refused: {system.unquoted_line(report.describe_refusal(request, refusal))}"
 }
 
-fn worse_wall_line(request: Request, wall: judge.WorseWall) -> LogLine {
-  claim if report.describe_refusal(
-    request,
-    :thin_wall(wall.stone, wall.other, wall.shortfall),
-  ) returns words {
-    Str(result) == "ring-spacer: also, {Str(system.unquoted_line(words))}"
-  }
+fn worse_wall_line(request: Request, wall: judge.ThinWall) -> LogLine {
+  claim Str(result)
+    == "ring-spacer: also, {Str(system.unquoted_line(report.describe_wall(request, wall)))}"
 
-  words = report.describe_refusal(request, :thin_wall(wall.stone, wall.other, wall.shortfall))
-  "ring-spacer: also, {system.unquoted_line(words)}"
+  "ring-spacer: also, {system.unquoted_line(report.describe_wall(request, wall))}"
 }
 
 fn refuse(request: Request, refusal: judge.Refusal) -> u8 {

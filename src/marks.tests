@@ -1,7 +1,7 @@
 import ./helpers { planned, ring }
+import ./judge { Refusal, Shortfall, ThinWall }
 import ./layout { plan }
 import ./request { Arc, Diameters, Surface }
-import ./judge
 
 test "the gap gets the fewest places that don't take it below the minimum" {
   // The gap is 0.203412 mm.
@@ -22,12 +22,9 @@ test "angles get more places on a large circle" {
 
   // Chords of nearly 180° hide a coarse angle from the gaps, but not from the wall between the
   // ends.
-  expect planned(
-    [107.946, 124.717, 108.828],
-    1304.0885,
-    352.6235,
-    100,
-  ) fails judge.Refusal.thin_wall(0, 2, judge.Shortfall { metal: 59.39, missing: 40.61 })
+  expect planned([107.946, 124.717, 108.828], 1304.0885, 352.6235, 100) fails Refusal.thin_wall(
+    ThinWall { stone: 0, other: 2, shortfall: Shortfall { metal: 59.39, missing: 40.61 } }
+  )
   expect planned([2, 2, 2, 2], 5000, 100, 0.2).seats[1].angle == 33.333333
 }
 

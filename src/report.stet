@@ -2,7 +2,7 @@
 // ones that were checked.
 import unicode
 import ./fit { Offers }
-import ./judge { Refusal, Shortfall }
+import ./judge { Refusal, Shortfall, ThinWall }
 import ./layout { Layout }
 import ./request { Mm, Request }
 
@@ -150,11 +150,23 @@ fn falls_short(request: Request, shortfall: Shortfall, bound: Str = "") -> Text 
     + "{figure(request.min_metal)} mm minimum"
 }
 
+pub fn describe_wall(request: Request, wall: ThinWall) -> Text {
+  claim result.starts_with(
+    "the metal between stones {wall.stone + 1} and {wall.other + 1} would be {figure(wall.shortfall.metal)} mm"
+  )
+  claim result.ends_with(
+    ", which is {figure(wall.shortfall.missing)} mm short of the {figure(request.min_metal)} mm minimum"
+  )
+
+  "the metal between stones {wall.stone + 1} and {wall.other + 1} would be "
+    + falls_short(request, wall.shortfall)
+}
+
 pub fn describe_refusal(request: Request, refusal: Refusal) -> Text {
   // It starts with the metal that there would be,
   claim match refusal {
     :thin_gap(short) => result.starts_with("the gap would be {figure(short.metal)} mm")
-    :thin_wall(stone, other, short) => result.starts_with(
+    :thin_wall(ThinWall { stone, other, shortfall: short }) => result.starts_with(
       "the metal between stones {stone + 1} and {other + 1} would be {figure(short.metal)} mm"
     )
     :crowded(short) =>
@@ -164,7 +176,7 @@ pub fn describe_refusal(request: Request, refusal: Refusal) -> Text {
 
   // and ends with what's wrong. A way out is left to the offers, which are known to be accepted.
   claim match refusal {
-    :thin_gap(short) | :thin_wall(_, _, short) => result.ends_with(
+    :thin_gap(short) | :thin_wall(ThinWall { shortfall: short, .. }) => result.ends_with(
       ", which is {figure(short.missing)} mm short of the {figure(request.min_metal)} mm minimum"
     )
     :crowded(short) => result.ends_with(
@@ -175,10 +187,7 @@ pub fn describe_refusal(request: Request, refusal: Refusal) -> Text {
 
   match refusal {
     :thin_gap(shortfall) => "the gap would be {falls_short(request, shortfall)}"
-    :thin_wall(stone, other, shortfall) => {
-      "the metal between stones {stone + 1} and {other + 1} would be "
-        + falls_short(request, shortfall)
-    }
+    :thin_wall(wall) => describe_wall(request, wall)
     :crowded(shortfall) => {
       "the stones don't fit: the gap would be at most "
         + falls_short(request, shortfall, "at least ")
