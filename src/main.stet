@@ -3,7 +3,6 @@
 // Exits with 1 if the layout is refused, 2 for a wrong command line, and 3 if output was lost.
 import cli
 import io
-import system
 import ./fit
 import ./judge
 import ./layout
@@ -132,29 +131,11 @@ fn Options.marked_surface(self) -> Surface? {
   nearest_mm(try @surface)
 }
 
-const no_radius_line: LogLine = "ring-spacer: refused: no radius fits these stones over this arc"
-
-fn refusal_line(request: Request, refusal: judge.Refusal) -> LogLine {
-  claim Str(result)
-    == "ring-spacer: refused: {Str(system.unquoted_line(report.describe_refusal(request, refusal)))}"
-
-  "ring-spacer: refused: {system.unquoted_line(report.describe_refusal(request, refusal))}"
-}
-
-fn worse_wall_line(request: Request, wall: judge.ThinWall) -> LogLine {
-  claim Str(result)
-    == "ring-spacer: also, {Str(system.unquoted_line(report.describe_wall(request, wall)))}"
-
-  "ring-spacer: also, {system.unquoted_line(report.describe_wall(request, wall))}"
-}
-
 fn refuse(request: Request, refusal: judge.Refusal) -> u8 {
-  code = io.report(1, refusal_line(request, refusal))
-  if judge.worse_wall(request) is some(wall) { Log.line(worse_wall_line(request, wall)) }
+  code = io.report(1, report.refusal_line(request, refusal))
+  if judge.worse_wall(request) is some(wall) { Log.line(report.worse_wall_line(request, wall)) }
 
-  for offer in report.describe_offers(fit.offers(request)) {
-    Log.line("ring-spacer: {system.unquoted_line(offer)}")
-  }
+  for line in report.offer_lines(fit.offers(request)) { Log.line(line) }
 
   code
 }
@@ -196,9 +177,10 @@ fn main() -> u8 {
   claim io.write_stdout.calls.size <= 1
   claim after cli.read<Options>(_, _, _, _, _) returned given {
     match given.request() {
-      none => result == 1 and any io.report(_, line) returned _ { line == no_radius_line }
+      none => result == 1 and any io.report(_, line) returned _ { line == report.no_radius_line }
       some(asked) => if layout.plan(asked, given.marked_surface()) fails judge.Refusal(refused) {
-        result == 1 and any io.report(_, line) returned _ { line == refusal_line(asked, refused) }
+        result == 1
+          and any io.report(_, line) returned _ { line == report.refusal_line(asked, refused) }
       } else {
         io.write_stdout called and result == if io.write_stdout returned _ { 0 } else { 3 }
       }
@@ -208,7 +190,7 @@ fn main() -> u8 {
   // A thin gap never hides a worse wall.
   claim after cli.read<Options>(_, _, _, _, _) returned given {
     if given.request() is some(asked) and judge.worse_wall(asked) is some(wall) {
-      any Log.line(line) returned _ { line == worse_wall_line(asked, wall) }
+      any Log.line(line) returned _ { line == report.worse_wall_line(asked, wall) }
     }
   }
 
@@ -216,7 +198,7 @@ fn main() -> u8 {
     return if e.reason == :help { print(help_text(e)) } else { cli.report(e) }
   }
 
-  wanted = options.request() else return io.report(1, no_radius_line)
+  wanted = options.request() else return io.report(1, report.no_radius_line)
   planned = layout.plan(wanted, options.marked_surface()) catch refusal {
     return refuse(wanted, refusal)
   }

@@ -1,5 +1,6 @@
 // Words a layout or a refusal. Nothing is rounded here, so the numbers that are printed are the
 // ones that were checked.
+import system
 import unicode
 import ./fit { Offers }
 import ./judge { Refusal, Shortfall, ThinWall }
@@ -150,7 +151,7 @@ fn falls_short(request: Request, shortfall: Shortfall, bound: Str = "") -> Text 
     + "{figure(request.min_metal)} mm minimum"
 }
 
-pub fn describe_wall(request: Request, wall: ThinWall) -> Text {
+fn describe_wall(request: Request, wall: ThinWall) -> Text {
   claim result.starts_with(
     "the metal between stones {wall.stone + 1} and {wall.other + 1} would be {figure(wall.shortfall.metal)} mm"
   )
@@ -162,7 +163,7 @@ pub fn describe_wall(request: Request, wall: ThinWall) -> Text {
     + falls_short(request, wall.shortfall)
 }
 
-pub fn describe_refusal(request: Request, refusal: Refusal) -> Text {
+fn describe_refusal(request: Request, refusal: Refusal) -> Text {
   // It starts with the metal that there would be,
   claim match refusal {
     :thin_gap(short) => result.starts_with("the gap would be {figure(short.metal)} mm")
@@ -198,12 +199,30 @@ pub fn describe_refusal(request: Request, refusal: Refusal) -> Text {
   }
 }
 
-// Returns a line for each offer.
-pub fn describe_offers(offers: Offers) -> List<Text> {
-  match (offers.arc, offers.radius) {
+pub const no_radius_line: LogLine =
+  "ring-spacer: refused: no radius fits these stones over this arc"
+
+pub fn refusal_line(request: Request, refusal: Refusal) -> LogLine {
+  claim Str(result)
+    == "ring-spacer: refused: {Str(system.unquoted_line(describe_refusal(request, refusal)))}"
+
+  "ring-spacer: refused: {system.unquoted_line(describe_refusal(request, refusal))}"
+}
+
+pub fn worse_wall_line(request: Request, wall: ThinWall) -> LogLine {
+  claim Str(result)
+    == "ring-spacer: also, {Str(system.unquoted_line(describe_wall(request, wall)))}"
+
+  "ring-spacer: also, {system.unquoted_line(describe_wall(request, wall))}"
+}
+
+pub fn offer_lines(offers: Offers) -> List<LogLine> {
+  words: List<Text> = match (offers.arc, offers.radius) {
     (some(arc), some(radius)) => ["try --arc {arc}", "or try --radius {radius}"]
     (some(arc), none) => ["try --arc {arc}"]
     (none, some(radius)) => ["try --radius {radius}"]
     (none, none) => []
   }
+
+  words.map(offer => "ring-spacer: {system.unquoted_line(offer)}")
 }
