@@ -270,6 +270,45 @@ pub fn all_leave(stones: [Stone], metal: Mm) -> Bool {
   }
 }
 
+fn wall_between(stones: [Stone], stone: Size, other: Size) -> Wall {
+  Wall { stone, other, metal: metal_between(stones[stone], stones[other]) }
+}
+
+// Returns the thinnest wall among the pairs of stones that `counts` picks, given the first of them.
+fn thinnest_where(stones: [Stone], first: Wall, counts: fn(Int, Int) -> Bool) -> Wall {
+  claim result == first
+    or (result.stone < result.other < stones.size
+      and counts(result.stone, result.other)
+      and result.metal == metal_between(stones[result.stone], stones[result.other]))
+
+  claim every other in 0..stones.size {
+    every stone in 0..other {
+      if counts(stone, other) { result.metal <= metal_between(stones[stone], stones[other]) }
+    }
+  }
+
+  var found = first
+  for other in 1..stones.size {
+    for stone in 0..other {
+      invariant every later in 0..other {
+        every done in 0..later {
+          if counts(done, later) { found.metal <= metal_between(stones[done], stones[later]) }
+        }
+      }
+
+      invariant every done in 0..stone {
+        if counts(done, other) { found.metal <= metal_between(stones[done], stones[other]) }
+      }
+
+      if is_thinner(stones[stone], stones[other], found.metal) and counts(stone, other) {
+        found = wall_between(stones, stone, other)
+      }
+    }
+  }
+
+  found
+}
+
 // Looks at every pair, since neighbors aren't always the closest: the ends of an arc can meet, and
 // so can two large stones that have a tiny one between them.
 pub fn thinnest(stones: [Stone]) -> Wall {
@@ -279,19 +318,7 @@ pub fn thinnest(stones: [Stone]) -> Wall {
   claim result.metal == metal_between(stones[result.stone], stones[result.other])
   claim have_at_least(stones, stones.size, result.metal)
 
-  var found = Wall { stone: 0, other: 1, metal: metal_between(stones[0], stones[1]) }
-  for other in 1..stones.size {
-    for stone in 0..other {
-      invariant have_at_least(stones, other, found.metal)
-      invariant every done in 0..stone { found.metal <= metal_between(stones[done], stones[other]) }
-
-      if is_thinner(stones[stone], stones[other], found.metal) {
-        found = Wall { stone, other, metal: metal_between(stones[stone], stones[other]) }
-      }
-    }
-  }
-
-  found
+  thinnest_where(stones, wall_between(stones, 0, 1), (_, _) => true)
 }
 
 // Returns true if these two stones are neighbors, so that the wall between them is one of the gaps.
@@ -300,15 +327,9 @@ pub spec fn is_gap(request: Request, stone: Int, other: Int) -> Bool {
   other == stone + 1 or (request.arc == 360 and stone == 0 and other == request.diameters.size - 1)
 }
 
-// Apart from the gaps, no wall among the first `count` stones is thinner than `wall`. If that's
-// none, they have only gaps.
-pub spec fn none_thinner(request: Request, stones: [Stone], count: Int, wall: Wall?) -> Bool {
-  every other in 0..count {
-    every stone in 0..other {
-      is_gap(request, stone, other)
-        or (wall is some(thin) and thin.metal <= metal_between(stones[stone], stones[other]))
-    }
-  }
+fn are_neighbors(request: Request, stone: Int, other: Int) -> Bool {
+  closes_circle = request.is_full_circle() and stone == 0 and other == request.diameters.size - 1
+  other == stone + 1 or closes_circle
 }
 
 // Returns the thinnest wall that isn't one of the gaps, if there's any such wall.
@@ -321,22 +342,16 @@ pub fn thinnest_besides_gaps(request: Request, stones: [Stone]) -> Wall? {
       and wall.metal == metal_between(stones[wall.stone], stones[wall.other])
   }
 
-  claim none_thinner(request, stones, stones.size, result)
-
-  var found: Wall? = none
-  for other in 2..stones.size {
-    first = if request.is_full_circle() and other == stones.size - 1 { 1 } else { 0 }
-    for stone in first..other - 1 {
-      invariant none_thinner(request, stones, other, found)
-      invariant every done in first..stone {
-        found is some(wall) and wall.metal <= metal_between(stones[done], stones[other])
-      }
-
-      if found is not some(wall) or is_thinner(stones[stone], stones[other], wall.metal) {
-        found = Wall { stone, other, metal: metal_between(stones[stone], stones[other]) }
-      }
+  claim every other in 0..stones.size {
+    every stone in 0..other {
+      is_gap(request, stone, other)
+        or (result is some(wall) and wall.metal <= metal_between(stones[stone], stones[other]))
     }
   }
 
-  found
+  // If even the first and third stones are neighbors, then every two are.
+  if stones.size < 3 or are_neighbors(request, 0, 2) { return none }
+  thinnest_where(stones, wall_between(stones, 0, 2), (stone, other) => {
+    not are_neighbors(request, stone, other)
+  })
 }
