@@ -95,7 +95,8 @@ fn is_thinner(stone: Stone, other: Stone, metal: Mm) -> Bool {
   require -3_000_000 <= metal <= 3_000_000
   claim result == (metal_between(stone, other) < metal)
 
-  if F64(metal) + 0.001 <= clearance(stone, other) <= 1e7 { return false }
+  // Comparing in millionths saves a division for each pair.
+  if F64(metal.units) + 1000.0 <= clearance(stone, other) * 1e6 <= 9e12 { return false }
   metal_between(stone, other) < metal
 }
 
