@@ -41,24 +41,18 @@ pub spec fn accepts_arc(request: Request, tenths: Int) -> Bool {
   1 <= tenths <= 3599 and is_accepted(with_arc(request, Arc.units(tenths)))
 }
 
-// Only for a request that was refused for a thin wall.
-fn solved(request: Request) -> solver.Solution {
-  solver.solve(request) catch _ { panic("a wall is only measured once the gap is solved") }
-}
-
 // Returns true if the request is refused by more than rounding, so that any smaller radius is too.
 fn is_too_small(request: Request) -> Bool {
   claim if result { not is_accepted(request) }
 
-  match judge.refusal(request) {
-    none => false
-    some(:thin_gap(_) | :crowded(_)) => true
-    some(:sparse) => solver.is_plainly_sparse(request)
-    some(:thin_wall(wall)) => {
-      stones = judge.solved_stones(request, solved(request))
-      walls.is_plainly_thin(request, stones[wall.stone], stones[wall.other])
-    }
+  solution = judge.solve_or_refuse(request) catch refusal {
+    return refusal is :crowded(_) or solver.is_plainly_sparse(request)
   }
+
+  refusal = judge.thin_metal(request, solution) else return false
+  :thin_wall(wall) = refusal else return true  // The gap itself is too thin.
+  stones = judge.solved_stones(request, solution)
+  walls.is_plainly_thin(request, stones[wall.stone], stones[wall.other])
 }
 
 spec fn rules_out_radius(request: Request, hundredths: Int) -> Bool {
@@ -114,14 +108,10 @@ pub fn smallest_radius(request: Request) -> Radius? {
 fn is_too_short(request: Request) -> Bool {
   claim if result { not is_accepted(request) }
 
-  match judge.refusal(request) {
-    none | some(:sparse) => false
-    some(:thin_gap(_) | :crowded(_)) => true
-    some(:thin_wall(wall)) => {
-      angles = solved(request).angles
-      angles[wall.other] - angles[wall.stone] < 180.0
-    }
-  }
+  solution = judge.solve_or_refuse(request) catch refusal { return refusal is :crowded(_) }
+  refusal = judge.thin_metal(request, solution) else return false
+  :thin_wall(wall) = refusal else return true  // The gap itself is too thin.
+  solution.angles[wall.other] - solution.angles[wall.stone] < 180.0
 }
 
 // This is only tested too. An arc that's refused, and isn't too short, is too long.

@@ -41,26 +41,29 @@ fn refusal_for(request: Request, unsolvable: solver.Unsolvable) -> Refusal {
   :crowded(Shortfall { metal: unsolvable.max_gap, missing: request.min_metal - unsolvable.max_gap })
 }
 
-// Fails with the request's Refusal, if it has one.
-pub fn accepted_solution(request: Request) -> solver.Solution {
-  solution = solver.solve(request) catch unsolvable { fail refusal_for(request, unsolvable) }
-  if solution.gap < request.min_metal { fail Refusal.thin_gap(shortfall(request, solution.gap)) }
+// Fails with a Refusal if no gap fills the arc.
+pub fn solve_or_refuse(request: Request) -> solver.Solution {
+  solver.solve(request) catch unsolvable { fail refusal_for(request, unsolvable) }
+}
+
+// Returns the refusal for a thin gap or a thin wall, or none if the solution has enough metal.
+pub fn thin_metal(request: Request, solution: solver.Solution) -> Refusal? {
+  if solution.gap < request.min_metal { return :thin_gap(shortfall(request, solution.gap)) }
 
   wall = walls.thinnest(solved_stones(request, solution))
-  if wall.metal < request.min_metal { fail Refusal.thin_wall(thin_wall(request, wall)) }
+  if wall.metal < request.min_metal { :thin_wall(thin_wall(request, wall)) } else { none }
+}
 
+// Fails with the request's Refusal, if it has one.
+pub fn accepted_solution(request: Request) -> solver.Solution {
+  claim if accepts(request) returns is_accepted { succeeds == is_accepted }
+
+  solution = solve_or_refuse(request)
+  if thin_metal(request, solution) is some(reason) { fail reason }
   solution
 }
 
-// Returns none if the request gets a layout.
-pub fn refusal(request: Request) -> Refusal? {
-  claim if accepts(request) returns is_accepted { is_accepted == (result is none) }
-
-  _ = accepted_solution(request) catch reason { return reason }
-  none
-}
-
-// This is quicker than `refusal`, since it stops at the first wall that's too thin.
+// This is quicker than `accepted_solution`, since it stops at the first wall that's too thin.
 pub fn accepts(request: Request) -> Bool {
   solution = solver.solve(request) catch _ { return false }
   solution.gap >= request.min_metal

@@ -3,6 +3,12 @@ import ./helpers { planned, ring }
 import ./layout { plan }
 import ./request { Arc, Diameters }
 
+// Returns none if the request is accepted.
+pub fn refusal(request: Request) -> Refusal? {
+  _ = accepted_solution(request) catch reason { return reason }
+  none
+}
+
 test "a gap of exactly the minimum is enough, and any less isn't" {
   hexagon: Diameters = [9.8, 9.8, 9.8, 9.8, 9.8, 9.8]
   expect planned(hexagon, 10, 360, 0.2).gap == 0.2
