@@ -13,17 +13,17 @@ import ./solver
 import ./walls
 
 // A size is found in steps of its last place, so it prints just as it was judged.
-pub type Radius = Decimal(2)
-pub type Arc = Decimal(1)
+pub type FittedRadius = Decimal(2)
+pub type FittedArc = Decimal(1)
 
-const max_radius: Radius = 1_000_000
-const max_arc: Arc = 359.9
+const max_radius: FittedRadius = 1_000_000
+const max_arc: FittedArc = 359.9
 
-pub fn with_radius(request: Request, radius: Radius) -> Request {
+pub fn with_radius(request: Request, radius: FittedRadius) -> Request {
   Request { ..request, radius: Mm.units(radius.units * 10_000) }
 }
 
-pub fn with_arc(request: Request, arc: Arc) -> Request {
+pub fn with_arc(request: Request, arc: FittedArc) -> Request {
   Request { ..request, arc: Degrees.units(arc.units * 100_000_000_000) }
 }
 
@@ -34,11 +34,12 @@ spec fn is_accepted(request: Request) -> Bool {
 // These take hundredths of a millimeter, and tenths of a degree. A size that's out of range isn't
 // accepted.
 pub spec fn accepts_radius(request: Request, hundredths: Int) -> Bool {
-  1 <= hundredths <= 100_000_000 and is_accepted(with_radius(request, Radius.units(hundredths)))
+  1 <= hundredths <= 100_000_000
+    and is_accepted(with_radius(request, FittedRadius.units(hundredths)))
 }
 
 pub spec fn accepts_arc(request: Request, tenths: Int) -> Bool {
-  1 <= tenths <= 3599 and is_accepted(with_arc(request, Arc.units(tenths)))
+  1 <= tenths <= 3599 and is_accepted(with_arc(request, FittedArc.units(tenths)))
 }
 
 // Returns true if the request is refused by more than rounding, so that any smaller radius is too.
@@ -58,7 +59,8 @@ fn is_too_small(request: Request) -> Bool {
 spec fn rules_out_radius(request: Request, hundredths: Int) -> Bool {
   opaque
 
-  1 <= hundredths <= 100_000_000 and is_too_small(with_radius(request, Radius.units(hundredths)))
+  1 <= hundredths <= 100_000_000
+    and is_too_small(with_radius(request, FittedRadius.units(hundredths)))
 }
 
 // The geometry that the search relies on. It takes trigonometry, so it's only tested.
@@ -73,7 +75,7 @@ spec fn radii_are_in_order(request: Request) -> Bool {
 }
 
 // Ignores the request's own radius.
-pub fn smallest_radius(request: Request) -> Radius? {
+pub fn smallest_radius(request: Request) -> FittedRadius? {
   claim match result {
     some(radius) =>
       accepts_radius(request, radius.units) and not accepts_radius(request, radius.units - 1)
@@ -90,14 +92,14 @@ pub fn smallest_radius(request: Request) -> Radius? {
   }
 
   too_small = max_radius.units.partition_point(below => {
-    is_too_small(with_radius(request, Radius.units(below + 1)))
+    is_too_small(with_radius(request, FittedRadius.units(below + 1)))
   })
 
   prove too_small == 0 or rules_out_radius(request, too_small)
 
   // For a ring of any real size, the first of these is accepted.
   for hundredths in too_small + 1..=max_radius.units {
-    radius = Radius.units(hundredths)
+    radius = FittedRadius.units(hundredths)
     if judge.accepts(with_radius(request, radius)) { return radius }
   }
 
@@ -117,7 +119,7 @@ fn is_too_short(request: Request) -> Bool {
 // This is only tested too. An arc that's refused, and isn't too short, is too long.
 spec fn arcs_are_in_order(request: Request) -> Bool {
   every tenths in 1..=3599 {
-    if is_too_short(with_arc(request, Arc.units(tenths))) {
+    if is_too_short(with_arc(request, FittedArc.units(tenths))) {
       every shorter in 1..tenths { not accepts_arc(request, shorter) }
     } else {
       accepts_arc(request, tenths)
@@ -127,7 +129,7 @@ spec fn arcs_are_in_order(request: Request) -> Bool {
 }
 
 // Ignores the request's own arc.
-pub fn shortest_arc(request: Request) -> Arc? {
+pub fn shortest_arc(request: Request) -> FittedArc? {
   claim if result is some(arc) {
     accepts_arc(request, arc.units) and not accepts_arc(request, arc.units - 1)
   }
@@ -144,23 +146,24 @@ pub fn shortest_arc(request: Request) -> Arc? {
   while too_short + 1 < long_enough {
     invariant 0 <= too_short < long_enough <= 3600
     invariant not accepts_arc(request, too_short)
-    invariant too_short == 0 or is_too_short(with_arc(request, Arc.units(too_short)))
-    invariant long_enough == 3600 or not is_too_short(with_arc(request, Arc.units(long_enough)))
+    invariant too_short == 0 or is_too_short(with_arc(request, FittedArc.units(too_short)))
+    invariant long_enough == 3600
+      or not is_too_short(with_arc(request, FittedArc.units(long_enough)))
 
     tenths = (too_short + long_enough) / 2
-    if is_too_short(with_arc(request, Arc.units(tenths))) {
+    if is_too_short(with_arc(request, FittedArc.units(tenths))) {
       too_short = tenths
     } else {
       long_enough = tenths
     }
   }
 
-  arc = Arc.units(long_enough)
+  arc = FittedArc.units(long_enough)
   if arc <= max_arc and judge.accepts(with_arc(request, arc)) { arc } else { none }
 }
 
 // The arc is accepted, and the next step toward the request's own is refused, or else passes it.
-spec fn is_tightest_offer(request: Request, arc: Arc) -> Bool {
+spec fn is_tightest_offer(request: Request, arc: FittedArc) -> Bool {
   beyond = arc.units * 100_000_000_000 - request.arc.units
   accepts_arc(request, arc.units)
     and (beyond <= 0 or not accepts_arc(request, arc.units - 1))
@@ -168,25 +171,25 @@ spec fn is_tightest_offer(request: Request, arc: Arc) -> Bool {
 }
 
 // Returns the accepted arc that's nearest to the request's own, which was refused.
-fn nearest_arc(request: Request) -> Arc? {
+fn nearest_arc(request: Request) -> FittedArc? {
   require not request.is_full_circle()
 
   claim (result is none) == (shortest_arc(request) is none)
   claim if result is some(arc) { is_tightest_offer(request, arc) }
 
   shortest = try shortest_arc(request)
-  own = Arc.from_decimal(Degrees(request.arc), :floor) else panic("an arc is at most 360°")
+  own = FittedArc.from_decimal(Degrees(request.arc), :floor) else panic("an arc is at most 360°")
   if own < shortest { return shortest }
 
   longer = (own - shortest).units.partition_point(extra => {
-    judge.accepts(with_arc(request, shortest + Arc.units(extra + 1)))
+    judge.accepts(with_arc(request, shortest + FittedArc.units(extra + 1)))
   })
 
-  shortest + Arc.units(longer)
+  shortest + FittedArc.units(longer)
 }
 
 // Ways out of a refusal. Each changes one size, and keeps the rest of the request.
-pub data Offers { arc: Arc?, radius: Radius? }
+pub data Offers { arc: FittedArc?, radius: FittedRadius? }
 
 pub fn offers(refused: Request) -> Offers {
   claim result.radius == smallest_radius(refused)

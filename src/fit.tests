@@ -2,11 +2,11 @@ import ./helpers { ring }
 import ./layout
 import ./request { Diameters, Length, Thickness }
 
-fn radius_for(diameters: Diameters, arc: Degrees, min_metal: Thickness) -> Radius? {
+fn radius_for(diameters: Diameters, arc: Degrees, min_metal: Thickness) -> FittedRadius? {
   smallest_radius(ring(diameters, 1, arc, min_metal))
 }
 
-fn arc_for(diameters: Diameters, radius: Length, min_metal: Thickness) -> Arc? {
+fn arc_for(diameters: Diameters, radius: Length, min_metal: Thickness) -> FittedArc? {
   shortest_arc(ring(diameters, radius, 360, min_metal))
 }
 
@@ -109,7 +109,7 @@ fn SmallRing.request(self) -> Request {
 
 test "the arcs that are found are those that trying every arc gives" (drawn: SmallRing) {
   request = drawn.request()
-  arcs = List.filled_by(3599, i => Arc.units(i + 1))
+  arcs = List.filled_by(3599, i => FittedArc.units(i + 1))
   accepted = arcs.filter(arc => judge.accepts(with_arc(request, arc)))
   expect shortest_arc(request) == accepted.first()
 
@@ -119,7 +119,7 @@ test "the arcs that are found are those that trying every arc gives" (drawn: Sma
 
 test "the radius that's found is the one that trying every radius gives" (drawn: SmallRing) {
   request = Request { ..drawn.request(), arc: each(drawn.request().arc, 360) }
-  radii = List.filled_by(2000, i => Radius.units(i + 1))
+  radii = List.filled_by(2000, i => FittedRadius.units(i + 1))
   found = smallest_radius(request)
   match radii.first_where(radius => judge.accepts(with_radius(request, radius))) {
     some(radius) => expect found == radius

@@ -62,7 +62,7 @@ test "only one value can be fit, and only the radius or the arc" with scenarios 
   })
 }
 
-fn typed_back(radius: fit.Radius, arc: fit.Arc) -> Request {
+fn typed_back(radius: fit.FittedRadius, arc: fit.FittedArc) -> Request {
   words: List<Str> = ["-r", "{radius}", "-a", "{arc}", "-m", "0", "1", "1"]
   cli.parse<Options>("ring-spacer", words).typed_request()
 }
@@ -71,12 +71,12 @@ type Hundredths = Int where 1 <= it <= 100_000_000
 
 test "every arc that can be offered reads back as itself" {
   for tenths in 1..=3599 {
-    arc = fit.Arc.units(tenths)
+    arc = fit.FittedArc.units(tenths)
     expect typed_back(1, arc) == fit.with_arc(typed_back(1, 1), arc)
   }
 }
 
 test "a radius that can be offered reads back as itself" (hundredths: Hundredths) {
-  radius = fit.Radius.units(hundredths)
+  radius = fit.FittedRadius.units(hundredths)
   expect typed_back(radius, 1) == fit.with_radius(typed_back(1, 1), radius)
 }
