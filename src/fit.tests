@@ -1,13 +1,13 @@
 import ./helpers { ring }
 import ./layout
-import ./request { Diameters, Length, Thickness }
+import ./request { Diameters, Thickness }
 
 fn radius_for(diameters: Diameters, arc: Degrees, min_metal: Thickness) -> FittedRadius? {
-  smallest_radius(ring(diameters, 1, arc, min_metal))
+  smallest_radius(StoneSet { diameters, min_metal }, arc)
 }
 
 fn arc_for(diameters: Diameters, radius: Length, min_metal: Thickness) -> FittedArc? {
-  shortest_arc(ring(diameters, radius, 360, min_metal))
+  shortest_arc(StoneSet { diameters, min_metal }, radius)
 }
 
 test "a radius that leaves exactly the minimum is enough" {
@@ -75,14 +75,14 @@ test "the smallest radius is found where rounding refuses a wall at some larger 
   diameters: Diameters = [0.0352, 0.0321, 0.0399, 0.0215, 0.0092, 0.0052]
   request = ring(diameters, 452_103.36, 0.000015575, 0)
   expect judge.refusal(request) is some(:thin_wall(_))
-  expect smallest_radius(request) == 452_103.32
+  expect radius_for(diameters, request.arc, 0) == 452_103.32
 }
 
 test "the smallest radius is found where rounding puts some larger ones past 180°" {
   diameters: Diameters = [0.127, 212_060.78, 0.127039]
   request = ring(diameters, 187_695.39, 359.998832, 0)
   expect judge.refusal(request) == :sparse
-  expect smallest_radius(request) == 187_695.27
+  expect radius_for(diameters, request.arc, 0) == 187_695.27
 }
 
 fn gets_layout(request: Request) -> Bool {
@@ -109,9 +109,10 @@ fn SmallRing.request(self) -> Request {
 
 test "the arcs that are found are those that trying every arc gives" (drawn: SmallRing) {
   request = drawn.request()
+  set = request.stone_set()
   arcs = List.filled_by(3599, i => FittedArc.units(i + 1))
-  accepted = arcs.filter(arc => judge.accepts(with_arc(request, arc)))
-  expect shortest_arc(request) == accepted.first()
+  accepted = arcs.filter(arc => judge.accepts(with_arc(set, request.radius, arc)))
+  expect shortest_arc(set, request.radius) == accepted.first()
 
   if request.is_full_circle() or gets_layout(request) { return }
   expect offers(request).arc == accepted.min_by(arc => (arc.units * 10 - drawn.arc).abs())
@@ -119,9 +120,10 @@ test "the arcs that are found are those that trying every arc gives" (drawn: Sma
 
 test "the radius that's found is the one that trying every radius gives" (drawn: SmallRing) {
   request = Request { ..drawn.request(), arc: each(drawn.request().arc, 360) }
+  set = request.stone_set()
   radii = List.filled_by(2000, i => FittedRadius.units(i + 1))
-  found = smallest_radius(request)
-  match radii.first_where(radius => judge.accepts(with_radius(request, radius))) {
+  found = smallest_radius(set, request.arc)
+  match radii.first_where(radius => judge.accepts(with_radius(set, radius, request.arc))) {
     some(radius) => expect found == radius
     none => expect found is not some(radius) or radius > 20
   }
@@ -129,15 +131,16 @@ test "the radius that's found is the one that trying every radius gives" (drawn:
 
 // Generated requests reach the ends of every range, far from any real ring.
 test "a size that's found gets a layout, and one step less doesn't" (request: Request) {
-  if shortest_arc(request) is some(arc) {
-    expect gets_layout(with_arc(request, arc))
-    expect arc == 0.1 or not gets_layout(with_arc(request, arc - 0.1))
+  set = request.stone_set()
+  if shortest_arc(set, request.radius) is some(arc) {
+    expect gets_layout(with_arc(set, request.radius, arc))
+    expect arc == 0.1 or not gets_layout(with_arc(set, request.radius, arc - 0.1))
   }
 
-  match smallest_radius(request) {
+  match smallest_radius(set, request.arc) {
     some(radius) => {
-      expect gets_layout(with_radius(request, radius))
-      expect radius == 0.01 or not gets_layout(with_radius(request, radius - 0.01))
+      expect gets_layout(with_radius(set, radius, request.arc))
+      expect radius == 0.01 or not gets_layout(with_radius(set, radius - 0.01, request.arc))
     }
     none => expect not gets_layout(Request { ..request, radius: 1_000_000 })
   }

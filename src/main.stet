@@ -7,7 +7,7 @@ import ./fit
 import ./judge
 import ./layout
 import ./report
-import ./request { Degrees, Mm, Request, Surface, nearest_mm }
+import ./request { Arc, Degrees, Length, Mm, Request, StoneSet, Surface, nearest_mm }
 
 // Spaces round stones around a ring with equal gaps, and prints where to drill each seat.
 // Either --radius or --arc can be fit, to find it in steps of 0.01 mm or 0.1 degrees.
@@ -69,53 +69,71 @@ spec fn is_nearest(length: Mm, given: F64) -> Bool {
   (F64(length.units) - given * 1e6).abs() <= 0.51
 }
 
-// A size that's to be fitted starts at its largest.
-fn Options.typed_request(self) -> Request {
+fn Options.stone_set(self) -> StoneSet {
   claim result.diameters.size == @diameters.size
   claim every i, diameter in result.diameters { is_nearest(diameter, @diameters[i]) }
   claim is_nearest(result.min_metal, @min_metal)
-  claim if @radius is :typed(radius) { is_nearest(result.radius, radius) }
-  claim match @arc {
-    :typed(given) => Degrees.from_float(given, :half_even) is some(arc) and result.arc == arc
-    :fit => result.arc == 360
-  }
 
-  Request {
+  StoneSet {
     diameters: @diameters.map(diameter => nearest_mm(diameter)),
-    radius: if @radius is :typed(radius) { nearest_mm(radius) } else { 1_000_000 },
-    arc: match @arc {
-      :typed(arc) => Degrees.from_float(arc, :half_even) else panic("an arc is at most 360°")
-      :fit => 360
-    },
     min_metal: nearest_mm(@min_metal),
   }
 }
 
-// Returns the request with any `fit` filled in, or none if no radius fits. If no arc does, it's the
-// full circle.
+// Returns none for `fit`.
+fn Options.typed_radius(self) -> Length? {
+  claim match @radius {
+    :typed(given) => result is some(radius) and is_nearest(radius, given)
+    :fit => result is none
+  }
+
+  :typed(radius) = @radius else return none
+  nearest_mm(radius)
+}
+
+// Returns none for `fit`.
+fn Options.typed_arc(self) -> Arc? {
+  claim match @arc {
+    :typed(given) => result is some(arc) and Degrees.from_float(given, :half_even) == Degrees(arc)
+    :fit => result is none
+  }
+
+  :typed(given) = @arc else return none
+  arc = Degrees.from_float(given, :half_even) else panic("an arc is at most 360°")
+  arc
+}
+
+// Returns the request with any `fit` filled in, or none if no radius fits.
 fn Options.request(self) -> Request? {
-  claim if @radius is :typed(_) and @arc is :typed(_) { result == @typed_request() }
+  claim if @typed_radius() is some(radius) and @typed_arc() is some(arc) {
+    set = @stone_set()
+    result == Request { diameters: set.diameters, radius, arc, min_metal: set.min_metal }
+  }
+
   claim if @radius is :fit {
-    match fit.smallest_radius(@typed_request()) {
-      some(radius) => result == fit.with_radius(@typed_request(), radius)
+    @typed_arc() is some(arc) and match fit.smallest_radius(@stone_set(), arc) {
+      some(radius) => result == fit.with_radius(@stone_set(), radius, arc)
       none => result is none
     }
   }
 
   claim if @arc is :fit {
-    match fit.shortest_arc(@typed_request()) {
-      some(arc) => result == fit.with_arc(@typed_request(), arc)
-      none => result == Request { ..@typed_request(), arc: 360 }
+    @typed_radius() is some(radius) and match fit.shortest_arc(@stone_set(), radius) {
+      some(arc) => result == fit.with_arc(@stone_set(), radius, arc)
+      none => result == @stone_set().request(radius, 360)
     }
   }
 
-  typed = @typed_request()
-  if @radius is :fit {
-    return fit.with_radius(typed, try fit.smallest_radius(typed))
+  set = @stone_set()
+  match (@typed_radius(), @typed_arc()) {
+    (some(radius), some(arc)) => set.request(radius, arc)
+    (none, some(arc)) => fit.with_radius(set, try fit.smallest_radius(set, arc), arc)
+    (some(radius), none) => match fit.shortest_arc(set, radius) {
+      some(arc) => fit.with_arc(set, radius, arc)
+      none => set.request(radius, 360)  // No arc fits, so the answer is the full circle's.
+    }
+    (none, none) => panic("Options allows only one fit")
   }
-
-  if @arc is :fit and fit.shortest_arc(typed) is some(arc) { return fit.with_arc(typed, arc) }
-  typed
 }
 
 pub proof fn surface_changes_no_fit(options: Options) {

@@ -62,9 +62,11 @@ test "only one value can be fit, and only the radius or the arc" with scenarios 
   })
 }
 
+const two_stones = StoneSet { diameters: [1, 1], min_metal: 0 }
+
 fn typed_back(radius: fit.FittedRadius, arc: fit.FittedArc) -> Request {
   words: List<Str> = ["-r", "{radius}", "-a", "{arc}", "-m", "0", "1", "1"]
-  cli.parse<Options>("ring-spacer", words).typed_request()
+  cli.parse<Options>("ring-spacer", words).request() else panic("both sizes are typed")
 }
 
 type Hundredths = Int where 1 <= it <= 100_000_000
@@ -72,11 +74,11 @@ type Hundredths = Int where 1 <= it <= 100_000_000
 test "every arc that can be offered reads back as itself" {
   for tenths in 1..=3599 {
     arc = fit.FittedArc.units(tenths)
-    expect typed_back(1, arc) == fit.with_arc(typed_back(1, 1), arc)
+    expect typed_back(1, arc) == fit.with_arc(two_stones, 1, arc)
   }
 }
 
 test "a radius that can be offered reads back as itself" (hundredths: Hundredths) {
   radius = fit.FittedRadius.units(hundredths)
-  expect typed_back(radius, 1) == fit.with_radius(typed_back(1, 1), radius)
+  expect typed_back(radius, 1) == fit.with_radius(two_stones, radius, 1)
 }

@@ -40,6 +40,19 @@ pub data Request {
   min_metal: Thickness,
 }
 
+// The stones and the metal to leave between them: all of a request but its two sizes.
+pub data StoneSet { diameters: Diameters, min_metal: Thickness }
+
+pub fn StoneSet.request(self, radius: Length, arc: Arc) -> Request {
+  Request { diameters: @diameters, radius, arc, min_metal: @min_metal }
+}
+
+pub fn Request.stone_set(self) -> StoneSet {
+  claim result.request(@radius, @arc) == self
+
+  StoneSet { diameters: @diameters, min_metal: @min_metal }
+}
+
 pub fn Request.is_full_circle(self) -> Bool { @arc == 360 }
 
 // With no surface, the marks are on the circle of centers.
