@@ -10,30 +10,46 @@ import random
 import re
 import resource
 import subprocess
-from collections import Counter
+from collections import Counter, namedtuple
+from dataclasses import dataclass, replace
+from functools import cached_property
 
 # The program compares lengths to the nearest millionth of a millimeter.
 RESOLUTION = 1e-6
 
 ALSO = "ring-spacer: also, "
 
+Answer = namedtuple("Answer", ["code", "output", "message"])
 
+
+@dataclass(frozen=True)
 class Ring:
-    def __init__(self, diameters, radius, arc, min_metal, surface=None):
-        self.diameters, self.radius, self.arc, self.min_metal = diameters, radius, arc, min_metal
-        self.surface = surface
-        self.neighbors = [(i, i + 1) for i in range(len(diameters) - 1)]
-        if arc == 360:
-            self.neighbors.append((len(diameters) - 1, 0))
+    """A request, and a model of its geometry.
+
+    The model disagrees with the program on two kinds of ring, which this script's inputs don't
+    reach. If you add either, suspect the model first.
+    - Where neighbors are all but 180° apart, its floats are too rough to judge a wall. A model
+      with 50 digits sided with the program.
+    - It measures the dividers' drift around the circle, and the program measures it straight. The
+      two differ on a circle that's a few thousandths of a millimeter across.
+    """
+    diameters: list
+    radius: float  # This or the arc can be "fit" for the program, but not for the model.
+    arc: float
+    min_metal: float
+    surface: "float | None" = None
+
+    @cached_property
+    def neighbors(self):
+        pairs = [(i, i + 1) for i in range(len(self.diameters) - 1)]
+        if self.arc == 360:
+            pairs.append((len(self.diameters) - 1, 0))
+        return pairs
 
     def arguments(self):
         options = ["--radius", self.radius, "--arc", self.arc, "--min-metal", self.min_metal]
         options += ["--surface", self.surface] if self.surface else []
         return [str(word) for word in options + self.diameters]
-
-    def resized(self, radius=None, arc=None, surface=None):
-        return Ring(self.diameters, radius or self.radius, arc or self.arc, self.min_metal,
-                    surface or self.surface)
 
     def reach(self, i, j):
         return (self.diameters[i] + self.diameters[j]) / 2
@@ -96,27 +112,27 @@ def check_layout(ring, output):
     assert ring.arc == 360 or abs(degrees[-1] - ring.arc) <= 0.0005 + 1e-9
 
     # A seat is drilled along the ring's radius, so it has its mark's angle.
-    marked = ring.surface or ring.radius
+    marked_radius = ring.surface or ring.radius
     by_angle = [math.radians(angle) for angle in degrees]
-    by_along = [float(row[3]) / marked for row in rows]
-    steps = [2 * math.asin(min(float(row[4]) / (2 * marked), 1)) for row in rows[:-1]]
-    by_stepping = list(itertools.accumulate(steps, initial=0))
+    by_along = [float(row[3]) / marked_radius for row in rows]
+    turns = [2 * math.asin(min(float(row[4]) / (2 * marked_radius), 1)) for row in rows[:-1]]
+    by_dividers = list(itertools.accumulate(turns, initial=0))
     gaps = [float(re.search(r"Gap: (\S+)", output)[1])]
     assert gaps[0] >= ring.min_metal
     for i, j in ring.neighbors:
-        by_chord = float(rows[i][4]) * (ring.radius / marked) - ring.reach(i, j)
+        by_chord = float(rows[i][4]) * (ring.radius / marked_radius) - ring.reach(i, j)
         gaps += [ring.metal(by_angle, i, j), ring.metal(by_along, i, j), by_chord]
     assert max(gaps) - min(gaps) <= 0.01
 
     # On a circle that's over a meter across, no chord can place a seat nearly 180° away.
-    if ring.radius <= 500 or max(steps) < math.radians(179.9):
-        stepped_gaps = [ring.metal(by_stepping, i, j) for i, j in ring.neighbors]
-        assert max(gaps + stepped_gaps) - min(gaps + stepped_gaps) <= 0.01
-        drift = max(abs(stepped - angle) for stepped, angle in zip(by_stepping, by_angle))
+    if ring.radius <= 500 or max(turns) < math.radians(179.9):
+        walked_gaps = [ring.metal(by_dividers, i, j) for i, j in ring.neighbors]
+        assert max(gaps + walked_gaps) - min(gaps + walked_gaps) <= 0.01
+        drift = max(abs(walked - angle) for walked, angle in zip(by_dividers, by_angle))
         assert ring.radius * drift <= 0.005 + RESOLUTION
 
     assert ring.thinnest_wall(by_angle) >= ring.min_metal - RESOLUTION
-    for metal in [min(gaps), ring.thinnest_wall(by_along), ring.thinnest_wall(by_stepping)]:
+    for metal in [min(gaps), ring.thinnest_wall(by_along), ring.thinnest_wall(by_dividers)]:
         assert metal >= ring.min_metal - 0.001 - RESOLUTION
 
 
@@ -169,20 +185,21 @@ def check_refusal(ring, message):
 
 
 def run_program(ring):
-    return subprocess.run([os.environ["PROGRAM"], *ring.arguments()], capture_output=True,
-                          encoding="utf-8")
+    run = subprocess.run([os.environ["PROGRAM"], *ring.arguments()], capture_output=True,
+                         encoding="utf-8")
+    return Answer(run.returncode, run.stdout, run.stderr)
 
 
 def check(ring):
-    run = run_program(ring)
+    answer = run_program(ring)
     try:
-        if run.returncode == 0:
-            check_layout(ring, run.stdout)
+        if answer.code == 0:
+            check_layout(ring, answer.output)
             return "layout"
-        assert run.returncode == 1 and run.stdout == ""
-        return check_refusal(ring, run.stderr)
+        assert answer.code == 1 and answer.output == ""
+        return check_refusal(ring, answer.message)
     except AssertionError:
-        print(" ".join(ring.arguments())[:2000], run.stdout[:2000], run.stderr, sep="\n")
+        print(" ".join(ring.arguments())[:2000], answer.output[:2000], answer.message, sep="\n")
         raise
 
 
@@ -199,7 +216,7 @@ def random_ring(rng):
 
 
 def check_at_the_limit(ring):
-    """Raises the minimum right up to the thinnest wall, and then past it.
+    """Tries the ring with a minimum right at its thinnest wall, and then with one just past it.
 
     Returns the kind of that refusal, or None if the ring has no layout to start from.
     """
@@ -209,56 +226,50 @@ def check_at_the_limit(ring):
     if not 0 <= wall <= 1e6 - 1:
         return None
 
-    ring.min_metal = math.floor(wall * 1e6) / 1e6
-    assert check(ring) == "layout", ring.arguments()
-    ring.min_metal = round(ring.min_metal + 2 * RESOLUTION, 6)
-    return check(ring)
-
-
-def answer(ring):
-    run = run_program(ring)
-    return run.returncode, run.stdout, run.stderr
+    at_limit = replace(ring, min_metal=math.floor(wall * 1e6) / 1e6)
+    assert check(at_limit) == "layout", at_limit.arguments()
+    return check(replace(ring, min_metal=round(at_limit.min_metal + 2 * RESOLUTION, 6)))
 
 
 def check_fitted_radius(ring):
     """Returns the radius that's found, as it's offered, or None."""
-    fitted = answer(ring.resized(radius="fit"))
-    if fitted[0] != 0:
+    fitted = run_program(replace(ring, radius="fit"))
+    if fitted.code != 0:
         refusal = "ring-spacer: refused: no radius fits these stones over this arc\n"
-        assert fitted == (1, "", refusal), ring.arguments()
-        assert not any(ring.resized(radius=10 ** power).plainly_fits() for power in range(-2, 7))
+        assert fitted == Answer(1, "", refusal), ring.arguments()
+        assert not any(replace(ring, radius=10 ** power).plainly_fits() for power in range(-2, 7))
         return None
 
-    step = round(float(re.search(r"radius of (\S+)", fitted[1])[1]) * 100)
-    typed = ring.resized(radius=step / 100)
-    assert answer(typed) == fitted and check(typed) == "layout", ring.arguments()
-    assert step == 1 or check(ring.resized(radius=(step - 1) / 100)) != "layout", ring.arguments()
-    smaller = (ring.resized(radius=below / 100) for below in range(1, step, step // 50 + 1))
+    step = round(float(re.search(r"radius of (\S+)", fitted.output)[1]) * 100)
+    typed = replace(ring, radius=step / 100)
+    assert run_program(typed) == fitted and check(typed) == "layout", ring.arguments()
+    assert step == 1 or check(replace(ring, radius=(step - 1) / 100)) != "layout", ring.arguments()
+    smaller = (replace(ring, radius=below / 100) for below in range(1, step, step // 50 + 1))
     assert not any(other.plainly_fits() for other in smaller), ring.arguments()
     return f"{step / 100:.2f}"
 
 
 def check_fitted_arc(ring, fitting_steps):
-    fitted = answer(ring.resized(arc="fit"))
-    heading = re.search(r"stones over (\S+)°", fitted[1])
+    fitted = run_program(replace(ring, arc="fit"))
+    heading = re.search(r"stones over (\S+)°", fitted.output)
     if not heading:
-        assert fitted == answer(ring.resized(arc=360)) and not fitting_steps, ring.arguments()
+        assert fitted == run_program(replace(ring, arc=360)) and not fitting_steps, ring.arguments()
         return
 
     step = round(float(heading[1]) * 10)
-    typed = ring.resized(arc=step / 10)
-    assert answer(typed) == fitted and check(typed) == "layout", ring.arguments()
-    assert step == 1 or check(ring.resized(arc=(step - 1) / 10)) != "layout", ring.arguments()
+    typed = replace(ring, arc=step / 10)
+    assert run_program(typed) == fitted and check(typed) == "layout", ring.arguments()
+    assert step == 1 or check(replace(ring, arc=(step - 1) / 10)) != "layout", ring.arguments()
     assert all(step <= other for other in fitting_steps), ring.arguments()
 
 
 def check_sizes(ring):
     """Checks both fits, and any offers. Returns which way an offered arc goes."""
     fitting_steps = [step for step in range(1, 3600, 23)
-                     if ring.resized(arc=step / 10).plainly_fits()]
+                     if replace(ring, arc=step / 10).plainly_fits()]
     check_fitted_arc(ring, fitting_steps)
     radius = check_fitted_radius(ring)
-    code, _, message = answer(ring)
+    code, _, message = run_program(ring)
     if code == 0:
         return "layout"
 
@@ -273,33 +284,34 @@ def check_sizes(ring):
 
     step, own = round(float(arc[1]) * 10), ring.arc * 10
     nearer = step + (1 if step < own else -1)
-    assert ring.arc != 360 and check(ring.resized(arc=step / 10)) == "layout", ring.arguments()
-    assert nearer == 0 or check(ring.resized(arc=nearer / 10)) != "layout", ring.arguments()
+    assert ring.arc != 360 and check(replace(ring, arc=step / 10)) == "layout", ring.arguments()
+    assert nearer == 0 or check(replace(ring, arc=nearer / 10)) != "layout", ring.arguments()
     assert all(abs(step - own) <= abs(other - own) for other in fitting_steps), ring.arguments()
     return "shorter" if step < own else "longer"
 
 
 def check_surface(ring, surface):
     """Checks that a surface changes only the distances. Returns whether they got extra places."""
-    marked = ring.resized(surface=surface)
+    surfaced = replace(ring, surface=surface)
     for sizes in [{"radius": "fit"}, {"arc": "fit"}, {}]:
-        plain, (code, output, error) = answer(ring.resized(**sizes)), answer(marked.resized(**sizes))
-        rows = table_rows(output)
-        assert (code, error) == (plain[0], plain[2]), marked.arguments()
-        assert output.splitlines()[:2] == plain[1].splitlines()[:2], marked.arguments()
-        assert [row[:3] for row in rows] == [row[:3] for row in table_rows(plain[1])]
-    if check(marked) != "layout":
+        plain = run_program(replace(ring, **sizes))
+        answer = run_program(replace(surfaced, **sizes))
+        rows = table_rows(answer.output)
+        assert (answer.code, answer.message) == (plain.code, plain.message), surfaced.arguments()
+        assert answer.output.splitlines()[:2] == plain.output.splitlines()[:2], surfaced.arguments()
+        assert [row[:3] for row in rows] == [row[:3] for row in table_rows(plain.output)]
+    if check(surfaced) != "layout":
         return "refusal"
 
     gap = ring.solve(ring.min_metal - RESOLUTION)
     for i, j in ring.neighbors:
         chord = (ring.reach(i, j) + gap) * surface / ring.radius
-        assert abs(float(rows[i][4]) - chord) <= 0.0005 + 1e-7, marked.arguments()
+        assert abs(float(rows[i][4]) - chord) <= 0.0005 + 1e-7, surfaced.arguments()
 
     # This model's angle across all but 180° is too rough to compare with.
     if gap < ring.largest_gap() - ring.radius * 1e-6:
         for row, radians in zip(rows, ring.walk(gap)):
-            assert abs(float(row[3]) - surface * radians) <= 0.0005 + 1e-7, marked.arguments()
+            assert abs(float(row[3]) - surface * radians) <= 0.0005 + 1e-7, surfaced.arguments()
     places = max(len(cell.partition(".")[2]) for cell in rows[0][3:])
     return "three places" if places == 3 else "more places"
 
@@ -308,14 +320,14 @@ def check_random_surface(rng):
     ring = random_ring(rng)
     near = round(max(1, ring.radius * rng.uniform(0.7, 1.3)), 4)
     surface = rng.choice([near, near, 1, 1_000_000, round(10 ** rng.uniform(0, 6), 6)])
-    check_at_the_limit(ring.resized(surface=surface))
+    check_at_the_limit(replace(ring, surface=surface))
     return check_surface(ring, surface)
 
 
 def seconds_for(ring, code):
     """Returns the processor time of one run, which a busy machine doesn't add to."""
     before = resource.getrusage(resource.RUSAGE_CHILDREN)
-    assert run_program(ring).returncode == code
+    assert run_program(ring).code == code
     after = resource.getrusage(resource.RUSAGE_CHILDREN)
     return after.ru_utime + after.ru_stime - before.ru_utime - before.ru_stime
 
