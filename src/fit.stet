@@ -149,9 +149,11 @@ pub fn shortest_arc(set: StoneSet, radius: Length) -> FittedArc? {
   var too_short = 0, long_enough = max_arc.units + 1
   while too_short + 1 < long_enough {
     invariant 0 <= too_short < long_enough <= 3600
-    invariant not accepts_arc(set, radius, too_short)
     invariant too_short == 0 or rules_out_arc(set, radius, too_short)
     invariant long_enough == 3600 or not rules_out_arc(set, radius, long_enough)
+
+    // This is why one step less than the answer is refused.
+    invariant not accepts_arc(set, radius, too_short)
 
     tenths = (too_short + long_enough) / 2
     if is_too_short(with_arc(set, radius, FittedArc.units(tenths))) {

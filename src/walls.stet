@@ -291,12 +291,14 @@ fn thinnest_where(stones: [Stone], first: Wall, counts: fn(Int, Int) -> Bool) ->
   var found = first
   for other in 1..stones.size {
     for stone in 0..other {
+      // No wall that counts is thinner, among the stones before `other`,
       invariant every later in 0..other {
         every done in 0..later {
           if counts(done, later) { found.metal <= metal_between(stones[done], stones[later]) }
         }
       }
 
+      // or between `other` and the stones that it has been tried with so far.
       invariant every done in 0..stone {
         if counts(done, other) { found.metal <= metal_between(stones[done], stones[other]) }
       }
