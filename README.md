@@ -93,12 +93,12 @@ You rely on equal gaps, enough metal and a true shortfall. The first two are che
 ### Checked on every run
 It's proved that no layout skips these checks. If one failed, the program would crash and print no marks.
 - **The gaps are equal.** Each is within 0.005 mm of the printed gap, whichever column you work it out from, so any two agree to within 0.01 mm. That includes the gap that closes a circle. On a circle up to a meter across, walking dividers from the first seat to the last gives such gaps too, and lands within 0.005 mm of each seat.
-- **There's enough metal.** Marking by Angle leaves at least your minimum between every two stones. A tape or dividers take no more than 0.001 mm off that.
+- **There's enough metal.** Marking by Angle leaves at least your minimum between every two stones. A tape, or dividers that are walked from the first seat or set across one gap, take no more than 0.001 mm off that.
 - **The seats fill the arc.** They start at 0° and go forward, less than once around, and the last seat of a partial arc is within 0.001° and 0.001 mm of its end. Angle and Along mark the same place to within 0.001 mm, on the surface or the circle of centers, whichever is smaller.
 
 ### Proved
 These hold for every run that finishes.
-- **The shortfall is true.** A refusal for thin metal gives the gap, or else the thinnest wall, rounded down by less than 0.001 mm, and the shortfall is your minimum less that figure. No two stones that aren't neighbors fall further short than you're told. If no gap fills the arc, the figure is instead the gap at which two stones would share a center or be opposite each other.
+- **The shortfall is true.** It's your minimum less the metal that the refusal gives. If a gap fills the arc, that metal is the gap, or else the thinnest wall, rounded down by less than 0.001 mm, and no two stones that aren't neighbors fall further short than you're told. If none does, it's the gap at which two stones would share a center or be opposite each other.
 - **You aren't refused without cause.** You get a layout exactly when a gap fills the arc, and it and every other wall are at least your minimum, to the nearest 0.000001 mm. That gap is found to within 0.000001 mm, unless the stones don't fit even with two on one center, or stop short even with two opposite each other. The printed gap is within 0.0005 mm of the one found, and never less than your minimum.
 - **You get the answer for what you typed.** A layout is printed once, with one seat for each stone, in your order, and a refusal prints none. No digit is lost in printing the heading's lengths, a stone's row or a refusal's figures. A layout, a refusal and lost output get the exit codes above.
 - **A fitted or offered size is accepted,** and its layout keeps every promise here. One step smaller is refused. For an offered arc, it's the next step toward yours, unless that passes yours. If no radius is found, then 1,000,000 mm is refused too.
